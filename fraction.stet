@@ -1,0 +1,28 @@
+// A coordinate's exact value.
+
+// An F64 holds every integer up to this one exactly.
+pub const largest_denominator = 1 << 53
+
+// An exact number that's at least 0 and less than 1. It isn't reduced, so all the coordinates on
+// one axis have the same denominator, and can be compared by their numerators.
+pub data Fraction { numerator: Int, denominator: Int }
+  where 0 <= numerator < denominator <= largest_denominator
+
+Fraction is Shown {
+  fn text(self) -> Text { "{@numerator}/{@denominator}" }
+}
+
+// Cuts the range from 0 to 1 into this many equal parts, and returns the one that the fraction is
+// in, counting from 0. A boundary belongs to the part above it. Nothing is rounded on the way.
+pub fn Fraction.part(self, parts: Int) -> Int {
+  require parts >= 1
+
+  Int(i128(@numerator) * parts / @denominator)
+}
+
+// Returns the nearest F64, which is always less than 1. It may be just across a boundary from the
+// fraction itself, so use `part` to find a cell.
+pub fn Fraction.to_float(self) -> F64 { F64(@numerator) / F64(@denominator) }
+
+// Rounds down to a multiple of 2^-24. The nearest F32 could be 1, and this never is.
+pub fn Fraction.to_f32(self) -> F32 { F32(@part(1 << 24)) / 16_777_216.0 }
