@@ -70,3 +70,30 @@ pub fn Sampler.exact_point(self, index: Index) -> List<Fraction> {
 pub fn Sampler.point(self, index: Index) -> List<F64> {
   @axes.map(axis => axis.coordinate(index).to_float())
 }
+
+// Why a grid has no block of samples that fills it.
+pub type GridError = too_fine(Size) | too_many_cells
+
+GridError is Shown {
+  fn text(self) -> Text {
+    match self {
+      :too_fine(dimension) => "the grid cuts dimension {dimension} more finely than its digits do"
+      :too_many_cells => "the grid has more cells than an Int can count"
+    }
+  }
+}
+
+// Returns the number of cells in the grid that cuts each dimension `d` into `base(d)` to the power
+// `levels[d]` equal parts. Any that many consecutive exact points put one in each cell. Dimensions
+// past the end of `levels` aren't cut.
+pub fn Sampler.block_size(self, levels: [Size]) -> Int fails GridError {
+  require levels.size <= @dimensions()
+
+  var cells = 1
+  for dimension, level in levels {
+    if level > @digits(dimension) { fail :too_fine(dimension) }
+    cells = cells.checked_mul(@base(dimension).pow(level)) else fail :too_many_cells
+  }
+
+  cells
+}
