@@ -34,7 +34,7 @@ test "an index's leading zeros are permuted too" {
 
 test "a coordinate is the index's digits, permuted and mirrored" (index: Index, seed: u64) {
   var rng = random.new(seed)
-  axis = Axis.draw(each(2, 3, 7, 101), () => rng.next())
+  axis = Axis.draw(each(2, 3, 7, 101, 104_729), () => rng.next())
   expect axis.coordinate(index) == plain_coordinate(axis, index)
 }
 

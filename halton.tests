@@ -54,6 +54,12 @@ test "scrambling breaks up the line that two large bases would draw" {
   expect cells_reached(seeded(50, each(u64(1), 2, 3)), 48, 49) >= 32
 }
 
+test "dimensions past the last table are scrambled too" {
+  sampler = seeded(2000, 1)
+  expect sampler.base(1999) == 17_389 and sampler.digits(1999) == 3
+  expect cells_reached(sampler, 1998, 1999) >= 32
+}
+
 // Counts the cells of an 8 by 8 grid that the first 64 points reach. Random points reach about 41.
 fn cells_reached(sampler: Sampler, across: Size, down: Size) -> Int {
   cells = List.filled_by(64, index => {

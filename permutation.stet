@@ -1,21 +1,71 @@
 // A random order of the digits of one base.
 
-pub const largest_base = 1 << 16
+// A table is the quickest to read, but tables for n dimensions take memory in proportion to n
+// squared. Those up to this base cover 1,028 dimensions, in about 32 MB.
+const largest_table = 1 << 13
 
-pub type Permutation { images: List<u16> }
+// Two digits stay the same distance apart only if they swap in all the same rounds, which is a
+// chance of about 2^-16.
+const round_count = 16
+
+type Order = listed(List<u16>) | keyed(u64)
+
+pub type Permutation { base: Int, order: Order }
 
 // Draws a permutation of the digits below `base`. Any random numbers give a valid one.
 pub fn Permutation.draw<E>(base: Int, next_random: fn() -> u64 fails E) -> Permutation fails E {
-  require 2 <= base <= largest_base
+  require base >= 2
+
+  if base > largest_table { return Permutation { base, order: :keyed(next_random()) } }
 
   // This is the Fisher-Yates shuffle.
   var images = List.filled_by(base, digit => u16(digit))
   for last in reverse 1..base { images.swap(last, scale(next_random(), last + 1)) }
-  Permutation { images }
+  Permutation { base, order: :listed(images) }
 }
 
 // Returns the digit that takes the place of `digit`.
-pub fn Permutation.apply(self, digit: Int) -> Int { @images[digit] }
+pub fn Permutation.apply(self, digit: Int) -> Int {
+  require 0 <= digit < @base
+
+  match @order {
+    :listed(images) => images[digit]
+    :keyed(key) => keyed_image(digit, @base, key)
+  }
+}
+
+// Follows one digit through the swap-or-not shuffle of Hoang, Morris and Rogaway (2012), which
+// needs no table.
+fn keyed_image(digit: Int, base: Int, key: u64) -> Int {
+  // A digit could sit out every round, so this first step makes each image equally likely.
+  var image = partner(digit, base, key)
+  for round in 0..round_count { image = swap_or_not(image, base, mix(key +% u64(round))) }
+  image
+}
+
+// Pairs up the digits, and tosses a coin for each pair to decide whether its two trade places.
+fn swap_or_not(digit: Int, base: Int, key: u64) -> Int {
+  other = partner(digit, base, key)
+
+  // Both digits of a pair have to see the same coin.
+  coin = Int(mix(key ^ u64(max(digit, other))) >> 63)
+
+  // An `if` here would be mispredicted half the time.
+  digit + coin * (other - digit)
+}
+
+// Returns the digit that adds up with this one, modulo the base, to a total that the key chooses.
+fn partner(digit: Int, base: Int, key: u64) -> Int {
+  total = scale(key, base)
+  total - digit + Int(digit > total) * base
+}
+
+// Makes each bit of the result depend on every bit of the input. This is SplitMix64's finalizer.
+fn mix(bits: u64) -> u64 {
+  var mixed = (bits ^ (bits >> 30)) *% 0xbf58_476d_1ce4_e5b9
+  mixed = (mixed ^ (mixed >> 27)) *% 0x94d0_49bb_1331_11eb
+  mixed ^ (mixed >> 31)
+}
 
 // Turns 64 random bits into a number below `limit`. No result's chance is off by more than 2^-64.
 // Drawing again would remove that, but would never end for a source that's stuck on one number.
