@@ -19,7 +19,7 @@ pub type Axis { pub readonly base: Int, pub readonly denominator: Int, places: L
 
 // Draws an axis that has as many digits as a Fraction can hold.
 pub fn Axis.draw<E>(base: Int, next_random: fn() -> u64 fails E) -> Axis fails E {
-  require base >= 2
+  require 2 <= base <= largest_denominator
 
   var places = List<Place>(), weight = 1, sum_for_zeros = 0
   while weight <= largest_denominator / base {
@@ -40,6 +40,31 @@ pub fn Axis.coordinate(self, index: Int) -> Fraction {
   require index >= 0
 
   Fraction { numerator: @mirror(index, @places.size), denominator: @denominator }
+}
+
+// An index that's partly mirrored. Most steps change only its lowest digit, so what the other
+// digits add up to is kept.
+pub type Progress { lowest_digit: Int, sum_of_others: Int }
+
+pub fn Axis.progress_at(self, index: Int) -> Progress {
+  require index >= 0
+
+  Progress { lowest_digit: index % @base, sum_of_others: @mirror(index / @base, @places.size - 1) }
+}
+
+// Returns the progress at `index`, given that at the index before it.
+pub fn Axis.step(self, previous: Progress, index: Int) -> Progress {
+  require index >= 1
+
+  if previous.lowest_digit == @base - 1 { return @progress_at(index) }
+  Progress { ..previous, lowest_digit: previous.lowest_digit + 1 }
+}
+
+// Returns the coordinate for the index that `progress` is at.
+pub fn Axis.finish(self, progress: Progress) -> Fraction {
+  highest = @places[@places.size - 1]
+  lead = highest.permutation.apply(progress.lowest_digit) * highest.weight
+  Fraction { numerator: lead + progress.sum_of_others, denominator: @denominator }
 }
 
 // Permutes the lowest `count` digits of a number, and returns them in the opposite order.

@@ -9,7 +9,7 @@
 
 pub module
 
-import ./axis { Axis }
+import ./axis { Axis, Progress }
 import ./fraction
 import ./primes
 
@@ -96,4 +96,53 @@ pub fn Sampler.block_size(self, levels: [Size]) -> Int fails GridError {
   }
 
   cells
+}
+
+// Steps through a sampler's points in order, which is quicker than asking for each by its index. It
+// borrows the sampler. To carry on in a later run, keep `index` and the random numbers' seed.
+pub type Cursor { sampler: read Sampler, pub readonly index: Index, progress: List<Progress> }
+
+// There's no point after the one at `Int.max_value()`.
+pub data EndOfSequence {}
+
+EndOfSequence is Shown {
+  fn text(self) -> Text { "the cursor is at the last index" }
+}
+
+// Returns a cursor that's at the point with this index.
+pub fn Sampler.cursor(self, index: Index = 0) -> Cursor {
+  Cursor { sampler: self, index, progress: @axes.map(axis => axis.progress_at(index)) }
+}
+
+// Moves to the next point, without allocating.
+pub fn Cursor.advance(edit self) fails EndOfSequence {
+  if @index == Int.max_value() { fail EndOfSequence {} }
+  @index += 1
+  for dimension, axis in @sampler.axes {
+    @progress[dimension] = axis.step(@progress[dimension], @index)
+  }
+}
+
+// Returns one coordinate of the current point, without allocating.
+pub fn Cursor.exact_coordinate(self, dimension: Size) -> Fraction {
+  require dimension < @sampler.dimensions()
+
+  @sampler.axes[dimension].finish(@progress[dimension])
+}
+
+// Returns the F64 that's nearest to `exact_coordinate`.
+pub fn Cursor.coordinate(self, dimension: Size) -> F64 {
+  require dimension < @sampler.dimensions()
+
+  @exact_coordinate(dimension).to_float()
+}
+
+// Returns all of the current point's coordinates, as exact fractions.
+pub fn Cursor.exact_point(self) -> List<Fraction> {
+  List.filled_by(@sampler.dimensions(), dimension => @exact_coordinate(dimension))
+}
+
+// Returns all of the current point's coordinates, as floats.
+pub fn Cursor.point(self) -> List<F64> {
+  List.filled_by(@sampler.dimensions(), dimension => @coordinate(dimension))
 }
