@@ -1,5 +1,6 @@
 // One dimension of the sequence, which turns an index into a coordinate.
 
+import ./divisor { Divisor }
 import ./fraction { Fraction, largest_denominator }
 import ./permutation { Permutation }
 
@@ -15,7 +16,12 @@ type Place {
 
 // The places run from the numerator's lowest to its highest, so the last one gets the index's
 // lowest digit.
-pub type Axis { pub readonly base: Int, pub readonly denominator: Int, places: List<Place> }
+pub type Axis {
+  pub readonly base: Int,
+  pub readonly denominator: Int,
+  divisor: Divisor,
+  places: List<Place>,
+}
 
 // Draws an axis that has as many digits as a Fraction can hold.
 pub fn Axis.draw<E>(base: Int, next_random: fn() -> u64 fails E) -> Axis fails E {
@@ -29,7 +35,7 @@ pub fn Axis.draw<E>(base: Int, next_random: fn() -> u64 fails E) -> Axis fails E
     weight *= base
   }
 
-  Axis { base, denominator: weight, places }
+  Axis { base, denominator: weight, divisor: Divisor.new(base), places }
 }
 
 pub fn Axis.digits(self) -> Size { @places.size }
@@ -49,7 +55,11 @@ pub type Progress { lowest_digit: Int, sum_of_others: Int }
 pub fn Axis.progress_at(self, index: Int) -> Progress {
   require index >= 0
 
-  Progress { lowest_digit: index % @base, sum_of_others: @mirror(index / @base, @places.size - 1) }
+  higher = @divisor.quotient(index)
+  Progress {
+    lowest_digit: index - higher * @base,
+    sum_of_others: @mirror(higher, @places.size - 1),
+  }
 }
 
 // Returns the progress at `index`, given that at the index before it.
@@ -73,8 +83,9 @@ fn Axis.mirror(self, number: Int, count: Size) -> Int {
   for at in reverse 0..count {
     place = @places[at]
     if rest == 0 { return sum + place.sum_for_zeros }
-    sum += place.permutation.apply(rest % @base) * place.weight
-    rest /= @base
+    higher = @divisor.quotient(rest)
+    sum += place.permutation.apply(rest - higher * @base) * place.weight
+    rest = higher
   }
 
   sum
