@@ -17,12 +17,27 @@ Fraction is Shown {
 pub fn Fraction.part(self, parts: Int) -> Int {
   require parts >= 1
 
+  claim result == @numerator * parts / @denominator
+  claim 0 <= result < parts
+
   Int(i128(@numerator) * parts / @denominator)
 }
 
 // Returns the nearest F64, which is always less than 1. It may be just across a boundary from the
 // fraction itself, so use `part` to find a cell.
-pub fn Fraction.to_float(self) -> F64 { F64(@numerator) / F64(@denominator) }
+pub fn Fraction.to_float(self) -> F64 {
+  claim 0.0 <= result <= 1.0
+
+  // The fraction is at most 1 - 2^-53, which is itself an F64, so it can't round up to 1. The
+  // prover allows for a little more rounding than that.
+  tested claim result < 1.0
+
+  F64(@numerator) / F64(@denominator)
+}
 
 // Rounds down to a multiple of 2^-24. The nearest F32 could be 1, and this never is.
-pub fn Fraction.to_f32(self) -> F32 { F32(@part(1 << 24)) / 16_777_216.0 }
+pub fn Fraction.to_f32(self) -> F32 {
+  claim 0.0 <= result < 1.0
+
+  F32(@part(1 << 24)) / 16_777_216.0
+}

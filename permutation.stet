@@ -1,5 +1,7 @@
 // A random order of the digits of one base.
 
+part proofs/permutation
+
 // A table is the quickest to read, but tables for n dimensions take memory in proportion to n
 // squared. Those up to this base cover 1,028 dimensions, in about 32 MB.
 const largest_table = 1 << 13
@@ -10,11 +12,15 @@ const round_count = 16
 
 type Order = listed(List<u16>) | keyed(u64)
 
-pub type Permutation { base: Int, order: Order }
+pub type Permutation { pub readonly base: Int, order: Order }
+  claim @base >= 2
+  claim if @order is :listed(images) { is_table(images, @base) }
 
 // Draws a permutation of the digits below `base`. Any random numbers give a valid one.
 pub fn Permutation.draw<E>(base: Int, next_random: fn() -> u64 fails E) -> Permutation fails E {
   require base >= 2
+
+  claim if succeeds { result.base == base }
 
   if base > largest_table { return Permutation { base, order: :keyed(next_random()) } }
 
@@ -28,6 +34,8 @@ pub fn Permutation.draw<E>(base: Int, next_random: fn() -> u64 fails E) -> Permu
 pub fn Permutation.apply(self, digit: Int) -> Int {
   require 0 <= digit < @base
 
+  claim result == @image(digit)
+
   match @order {
     :listed(images) => images[digit]
     :keyed(key) => keyed_image(digit, @base, key)
@@ -37,14 +45,27 @@ pub fn Permutation.apply(self, digit: Int) -> Int {
 // Follows one digit through the swap-or-not shuffle of Hoang, Morris and Rogaway (2012), which
 // needs no table.
 fn keyed_image(digit: Int, base: Int, key: u64) -> Int {
+  require 0 <= digit < base
+
+  claim result == after_rounds(digit, base, key, round_count)
+
   // A digit could sit out every round, so this first step makes each image equally likely.
   var image = partner(digit, base, key)
-  for round in 0..round_count { image = swap_or_not(image, base, mix(key +% u64(round))) }
+  for round in 0..round_count {
+    invariant image == after_rounds(digit, base, key, round)
+
+    image = swap_or_not(image, base, mix(key +% u64(round)))
+  }
+
   image
 }
 
 // Pairs up the digits, and tosses a coin for each pair to decide whether its two trade places.
 fn swap_or_not(digit: Int, base: Int, key: u64) -> Int {
+  require 0 <= digit < base
+
+  claim 0 <= result < base
+
   other = partner(digit, base, key)
 
   // Both digits of a pair have to see the same coin.
@@ -56,6 +77,10 @@ fn swap_or_not(digit: Int, base: Int, key: u64) -> Int {
 
 // Returns the digit that adds up with this one, modulo the base, to a total that the key chooses.
 fn partner(digit: Int, base: Int, key: u64) -> Int {
+  require 0 <= digit < base
+
+  claim 0 <= result < base
+
   total = scale(key, base)
   total - digit + Int(digit > total) * base
 }
@@ -72,5 +97,47 @@ fn mix(bits: u64) -> u64 {
 fn scale(bits: u64, limit: Int) -> Int {
   require limit >= 1
 
+  claim 0 <= result < limit
+
   Int(bits.mul_high(u64(limit)))
+}
+
+// Whether a table has each of a base's digits once.
+spec fn is_table(images: [u16], base: Int) -> Bool {
+  images.size == base
+    and (every image in images { image < base })
+    and images.all_distinct(image => image)
+}
+
+// What `apply` returns, for claims that can't call code.
+pub spec fn Permutation.image(self, digit: Int) -> Int {
+  opaque
+
+  claim 0 <= result < @base
+
+  if not (0 <= digit < @base) { return 0 }
+  match @order {
+    :listed(images) => Int(images[digit])
+    :keyed(key) => after_rounds(digit, @base, key, round_count)
+  }
+}
+
+spec fn after_rounds(digit: Int, base: Int, key: u64, rounds: Int) -> Int {
+  require 0 <= digit < base <= Int.max_value(), 0 <= rounds <= round_count
+
+  claim 0 <= result < base
+
+  if rounds == 0 { return partner(digit, base, key) }
+  swap_or_not(after_rounds(digit, base, key, rounds - 1), base, mix(key +% u64(rounds - 1)))
+}
+
+// No two digits have the same image.
+pub proof fn keeps_digits_apart(permutation: Permutation, a: Int, b: Int) {
+  require 0 <= a < permutation.base, 0 <= b < permutation.base, a != b
+
+  claim permutation.image(a) != permutation.image(b)
+
+  if permutation.order is :keyed(key) {
+    rounds_keep_apart(a, b, permutation.base, key, round_count)
+  }
 }

@@ -1,0 +1,23 @@
+// Why the swap-or-not shuffle is a permutation.
+
+part of permutation
+
+proof fn rounds_keep_apart(a: Int, b: Int, base: Int, key: u64, rounds: Int) {
+  require 0 <= a < base <= Int.max_value(), 0 <= b < base, a != b, 0 <= rounds <= round_count
+
+  claim after_rounds(a, base, key, rounds) != after_rounds(b, base, key, rounds)
+
+  if rounds > 0 {
+    rounds_keep_apart(a, b, base, key, rounds - 1)
+    round_undoes_itself(after_rounds(a, base, key, rounds - 1), base, mix(key +% u64(rounds - 1)))
+    round_undoes_itself(after_rounds(b, base, key, rounds - 1), base, mix(key +% u64(rounds - 1)))
+  }
+}
+
+proof fn round_undoes_itself(digit: Int, base: Int, key: u64) {
+  require 0 <= digit < base <= Int.max_value()
+
+  claim swap_or_not(swap_or_not(digit, base, key), base, key) == digit
+
+  prove partner(partner(digit, base, key), base, key) == digit
+}
