@@ -1,9 +1,15 @@
 // Finds the bases of a sampler's axes.
 
+part proofs/primes
+
 // Returns the first `count` primes, in order.
 pub fn first(count: Size) -> List<Int> {
+  claim result.size == count and are_first_primes(result)
+
   var primes = List<Int>(), candidate = 2
   while primes.size < count {
+    invariant primes.size <= count and candidate >= 2 and are_primes_below(primes, candidate)
+
     if is_next_prime(candidate, primes) { primes.push(candidate) }
     candidate += 1
   }
@@ -14,10 +20,37 @@ pub fn first(count: Size) -> List<Int> {
 // Tests a number by dividing it by the primes up to its square root. `smaller` has all the primes
 // below it, in order.
 fn is_next_prime(candidate: Int, smaller: [Int]) -> Bool {
-  for prime in smaller {
+  proved require candidate >= 2 and are_primes_below(smaller, candidate)
+  claim result == is_prime(candidate)
+
+  spec factor = least_factor(candidate, 2)
+  proof least_factor_is_prime(candidate)
+  for at, prime in smaller {
+    invariant every i in 0..at { candidate % smaller[i] != 0 }
+
+    proof product_grows(prime, prime, factor, factor)
     if prime * prime > candidate { return true }
     if candidate % prime == 0 { return false }
   }
 
   true
+}
+
+pub spec fn is_prime(number: Int) -> Bool {
+  number >= 2 and every divisor in 2..number { number % divisor != 0 }
+}
+
+// Whether a list is 2, 3, 5, 7 and so on, with nothing added or left out.
+pub spec fn are_first_primes(primes: [Int]) -> Bool {
+  are_primes_below(primes, if primes.size == 0 { 2 } else { primes[primes.size - 1] + 1 })
+}
+
+spec fn are_primes_below(primes: [Int], limit: Int) -> Bool {
+  (every prime in primes { is_prime(prime) and prime < limit })
+    and (every number in 2..limit {
+      if is_prime(number) { primes.has(number) }
+    })
+    and every j in 0..primes.size {
+      every i in 0..j { primes[i] < primes[j] }
+    }
 }

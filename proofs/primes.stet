@@ -1,0 +1,38 @@
+// Facts about primes.
+
+part of primes
+
+// The least number that's at least `from` and divides `number`.
+spec fn least_factor(number: Int, from: Int) -> Int {
+  require 2 <= from <= number
+  decreases number - from
+
+  claim from <= result <= number and number % result == 0
+  claim every divisor in from..result { number % divisor != 0 }
+
+  if number % from == 0 { from } else { least_factor(number, from + 1) }
+}
+
+// This is why it's enough to try the primes up to a number's square root.
+proof fn least_factor_is_prime(number: Int) {
+  require number >= 2
+
+  spec factor = least_factor(number, 2)
+  claim is_prime(factor)
+  claim factor == number or factor * factor <= number
+
+  other = number / factor
+  prove number == factor * other
+  prove every divisor in 2..factor { factor % divisor != 0 } by {
+    if factor % divisor == 0 {
+      prove number == (factor / divisor * other) * divisor
+      division_is_unique(number, divisor, factor / divisor * other, 0)
+    }
+  }
+
+  if other >= 2 {
+    division_is_unique(number, other, factor, 0)
+    prove factor <= other
+    mul_monotonic(factor, other, factor)
+  }
+}
