@@ -1,5 +1,7 @@
 // One dimension of the sequence, which turns an index into a coordinate.
 
+part proofs/axis
+
 import ./divisor { Divisor }
 import ./fraction { Fraction, largest_denominator }
 import ./permutation { Permutation }
@@ -22,13 +24,22 @@ pub type Axis {
   divisor: Divisor,
   places: List<Place>,
 }
+  claim @base >= 2 and @divisor.value == @base and @places.size >= 1
+  claim @denominator == @base.power(@places.size)
+  claim @denominator <= largest_denominator < @denominator * @base
+  claim are_places(@places, @base)
 
 // Draws an axis that has as many digits as a Fraction can hold.
 pub fn Axis.draw<E>(base: Int, next_random: fn() -> u64 fails E) -> Axis fails E {
   require 2 <= base <= largest_denominator
 
+  claim if succeeds { result.base == base }
+
   var places = List<Place>(), weight = 1, sum_for_zeros = 0
   while weight <= largest_denominator / base {
+    invariant 1 <= weight <= largest_denominator and weight == base.power(places.size)
+    invariant are_places(places, base) and sum_for_zeros == zeros_below(places, places.size)
+
     permutation = Permutation.draw(base, next_random)
     sum_for_zeros += permutation.apply(0) * weight
     places.push(Place { permutation, weight, sum_for_zeros })
@@ -45,6 +56,10 @@ pub fn Axis.digits(self) -> Size { @places.size }
 pub fn Axis.coordinate(self, index: Int) -> Fraction {
   require index >= 0
 
+  claim result.numerator == @numerator(index) and result.denominator == @denominator
+  claim never panics
+
+  proof mirrored_fits(self, index, @places.size)
   Fraction { numerator: @mirror(index, @places.size), denominator: @denominator }
 }
 
@@ -54,6 +69,8 @@ pub type Progress { lowest_digit: Int, sum_of_others: Int }
 
 pub fn Axis.progress_at(self, index: Int) -> Progress {
   require index >= 0
+
+  claim @is_progress_at(result, index)
 
   higher = @divisor.quotient(index)
   Progress {
@@ -66,12 +83,20 @@ pub fn Axis.progress_at(self, index: Int) -> Progress {
 pub fn Axis.step(self, previous: Progress, index: Int) -> Progress {
   require index >= 1
 
+  claim if @is_progress_at(previous, index - 1) { @is_progress_at(result, index) }
+
+  proof next_number(index - 1, @base)
   if previous.lowest_digit == @base - 1 { return @progress_at(index) }
   Progress { ..previous, lowest_digit: previous.lowest_digit + 1 }
 }
 
 // Returns the coordinate for the index that `progress` is at.
 pub fn Axis.finish(self, progress: Progress) -> Fraction {
+  claim result.denominator == @denominator
+  claim every index: Int {
+    if @is_progress_at(progress, index) { result.numerator == @numerator(index) }
+  }
+
   highest = @places[@places.size - 1]
   lead = highest.permutation.apply(progress.lowest_digit) * highest.weight
   Fraction { numerator: lead + progress.sum_of_others, denominator: @denominator }
@@ -79,8 +104,19 @@ pub fn Axis.finish(self, progress: Progress) -> Fraction {
 
 // Permutes the lowest `count` digits of a number, and returns them in the opposite order.
 fn Axis.mirror(self, number: Int, count: Size) -> Int {
+  require number >= 0, count <= @places.size
+
+  claim result == @mirrored(number, count)
+  claim never panics
+
+  proof mirrored_fits(self, number, count)
+  proof power_grows_with_exponent(@base, count, @places.size)
   var rest = number, sum = 0
   for at in reverse 0..count {
+    invariant rest >= 0 and sum >= 0 and sum + @mirrored(rest, at) == @mirrored(number, count)
+
+    proof zeros_are_mirrored(self, at + 1)
+    proof mirrored_fits(self, rest / @base, at)
     place = @places[at]
     if rest == 0 { return sum + place.sum_for_zeros }
     higher = @divisor.quotient(rest)
@@ -89,4 +125,36 @@ fn Axis.mirror(self, number: Int, count: Size) -> Int {
   }
 
   sum
+}
+
+// The claims are written in terms of these definitions, which are never compiled.
+
+pub spec fn Axis.numerator(self, index: Int) -> Int { @mirrored(index, @places.size) }
+
+// A number's lowest digit is permuted and becomes the highest of `count`, and the rest follow it.
+spec fn Axis.mirrored(self, number: Int, count: Int) -> Int {
+  require 0 <= count <= @places.size
+  decreases count
+
+  if count == 0 { return 0 }
+  digit = @places[count - 1].permutation.image(number % @base)
+  digit * @base.power(count - 1) + @mirrored(number / @base, count - 1)
+}
+
+pub spec fn Axis.is_progress_at(self, progress: Progress, index: Int) -> Bool {
+  index >= 0
+    and progress.lowest_digit == index % @base
+    and progress.sum_of_others == @mirrored(index / @base, @places.size - 1)
+}
+
+spec fn are_places(places: [Place], base: Int) -> Bool {
+  every at, place in places {
+    place.permutation.base == base
+      and place.weight == base.power(at)
+      and place.sum_for_zeros == zeros_below(places, at) + place.permutation.image(0) * place.weight
+  }
+}
+
+spec fn zeros_below(places: [Place], at: Int) -> Int {
+  if 1 <= at <= places.size { places[at - 1].sum_for_zeros } else { 0 }
 }

@@ -20,14 +20,23 @@ pub type Index = Int where it >= 0
 
 // One scrambling of the sequence. It never changes, so any number of tasks can read it.
 pub type Sampler { axes: List<Axis> }
+  claim primes.are_first_primes(@axes.map(axis => axis.base))
 
 // Draws a sampler's permutations. `next_random` should return 64 random bits each time, and isn't
 // used again after this call. If it fails, so does this.
 //
 // The dimensions are drawn in order, so asking for more of them doesn't change the earlier ones.
 pub fn Sampler.new<E>(dimensions: Size, next_random: fn() -> u64 fails E) -> Sampler fails E {
+  claim if succeeds { result.dimensions() == dimensions }
+
+  bases = primes.first(dimensions)
   var axes = List<Axis>()
-  for base in primes.first(dimensions) { axes.push(Axis.draw(base, next_random)) }
+  for at, base in bases {
+    invariant axes.map(axis => axis.base) == bases[..at]
+
+    axes.push(Axis.draw(base, next_random))
+  }
+
   Sampler { axes }
 }
 
@@ -51,6 +60,10 @@ pub fn Sampler.digits(self, dimension: Size) -> Size {
 pub fn Sampler.exact_coordinate(self, index: Index, dimension: Size) -> Fraction {
   require dimension < @dimensions()
 
+  claim @is_coordinate(result, index, dimension)
+  claim never panics
+  claim never allocates
+
   @axes[dimension].coordinate(index)
 }
 
@@ -58,16 +71,27 @@ pub fn Sampler.exact_coordinate(self, index: Index, dimension: Size) -> Fraction
 pub fn Sampler.coordinate(self, index: Index, dimension: Size) -> F64 {
   require dimension < @dimensions()
 
+  claim result == @exact_coordinate(index, dimension).to_float()
+  claim never panics
+  claim never allocates
+
   @exact_coordinate(index, dimension).to_float()
 }
 
 // Returns all of a point's coordinates, as exact fractions.
 pub fn Sampler.exact_point(self, index: Index) -> List<Fraction> {
+  claim @is_point(result, index)
+  claim never panics
+
   @axes.map(axis => axis.coordinate(index))
 }
 
 // Returns all of a point's coordinates, as floats.
 pub fn Sampler.point(self, index: Index) -> List<F64> {
+  claim result.size == @dimensions()
+  claim every dimension, x in result { x == @coordinate(index, dimension) }
+  claim never panics
+
   @axes.map(axis => axis.coordinate(index).to_float())
 }
 
@@ -101,6 +125,8 @@ pub fn Sampler.block_size(self, levels: [Size]) -> Int fails GridError {
 // Steps through a sampler's points in order, which is quicker than asking for each by its index. It
 // borrows the sampler. To carry on in a later run, keep `index` and the random numbers' seed.
 pub type Cursor { sampler: read Sampler, pub readonly index: Index, progress: List<Progress> }
+  claim @progress.size == @sampler.axes.size
+  claim every dimension, axis in @sampler.axes { axis.is_progress_at(@progress[dimension], @index) }
 
 // There's no point after the one at `Int.max_value()`.
 pub data EndOfSequence {}
@@ -111,11 +137,19 @@ EndOfSequence is Shown {
 
 // Returns a cursor that's at the point with this index.
 pub fn Sampler.cursor(self, index: Index = 0) -> Cursor {
+  claim result.index == index and identical(result.sampler, self)
+
   Cursor { sampler: self, index, progress: @axes.map(axis => axis.progress_at(index)) }
 }
 
 // Moves to the next point, without allocating.
 pub fn Cursor.advance(edit self) fails EndOfSequence {
+  claim fails == (old @index == Int.max_value())
+  claim @index == old @index + if succeeds { 1 } else { 0 }
+  claim identical(@sampler, old @sampler)
+  claim never panics
+  claim never allocates
+
   if @index == Int.max_value() { fail EndOfSequence {} }
   @index += 1
   for dimension, axis in @sampler.axes {
@@ -127,6 +161,9 @@ pub fn Cursor.advance(edit self) fails EndOfSequence {
 pub fn Cursor.exact_coordinate(self, dimension: Size) -> Fraction {
   require dimension < @sampler.dimensions()
 
+  claim result == @sampler.exact_coordinate(@index, dimension)
+  claim never allocates
+
   @sampler.axes[dimension].finish(@progress[dimension])
 }
 
@@ -134,15 +171,35 @@ pub fn Cursor.exact_coordinate(self, dimension: Size) -> Fraction {
 pub fn Cursor.coordinate(self, dimension: Size) -> F64 {
   require dimension < @sampler.dimensions()
 
+  claim result == @sampler.coordinate(@index, dimension)
+
   @exact_coordinate(dimension).to_float()
 }
 
 // Returns all of the current point's coordinates, as exact fractions.
 pub fn Cursor.exact_point(self) -> List<Fraction> {
+  claim result == @sampler.exact_point(@index)
+
   List.filled_by(@sampler.dimensions(), dimension => @exact_coordinate(dimension))
 }
 
 // Returns all of the current point's coordinates, as floats.
 pub fn Cursor.point(self) -> List<F64> {
+  claim result == @sampler.point(@index)
+
   List.filled_by(@sampler.dimensions(), dimension => @coordinate(dimension))
+}
+
+// The claims are written in terms of these definitions, which are never compiled.
+
+// Whether a fraction is the index's digits in this dimension's base, permuted and mirrored.
+pub spec fn Sampler.is_coordinate(self, value: Fraction, index: Int, dimension: Int) -> Bool {
+  0 <= dimension < @axes.size
+    and value.numerator == @axes[dimension].numerator(index)
+    and value.denominator == @axes[dimension].denominator
+}
+
+pub spec fn Sampler.is_point(self, point: [Fraction], index: Int) -> Bool {
+  point.size == @axes.size
+    and every dimension, value in point { @is_coordinate(value, index, dimension) }
 }
