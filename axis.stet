@@ -4,7 +4,7 @@ part proofs/axis
 
 import ./divisor { Divisor }
 import ./fraction { Fraction, largest_denominator }
-import ./permutation { Permutation }
+import ./permutation { Permutation, keeps_digits_apart }
 
 // One digit of a coordinate's numerator.
 type Place {
@@ -157,4 +157,32 @@ spec fn are_places(places: [Place], base: Int) -> Bool {
 
 spec fn zeros_below(places: [Place], at: Int) -> Int {
   if 1 <= at <= places.size { places[at - 1].sum_for_zeros } else { 0 }
+}
+
+// Which of `base` to the power `level` equal parts of the axis a point is in.
+pub spec fn Axis.part(self, index: Int, level: Int) -> Int {
+  @numerator(index) * @base.power(level) / @denominator
+}
+
+pub proof fn part_is_on_axis(axis: Axis, index: Int, level: Int) {
+  claim 0 <= axis.part(index, level) < axis.base.power(level)
+
+  mirrored_fits(axis, index, axis.places.size)
+  mul_monotonic(axis.numerator(index) + 1, axis.denominator, axis.base.power(level))
+  quotient_bound(
+    axis.numerator(index) * axis.base.power(level),
+    axis.denominator,
+    axis.base.power(level),
+  )
+}
+
+// Two points share a part only if the number of parts divides the distance between their indexes.
+pub proof fn parts_repeat_slowly(axis: Axis, a: Int, b: Int, level: Int) {
+  require 0 <= a <= b, 0 <= level <= axis.digits(), axis.part(a, level) == axis.part(b, level)
+
+  claim (b - a) % axis.base.power(level) == 0
+
+  part_is_leading_digits(axis, a, level)
+  part_is_leading_digits(axis, b, level)
+  leading_digits_fix_remainder(axis, a, b, axis.places.size, level)
 }

@@ -33,3 +33,68 @@ proof fn mirrored_fits(axis: Axis, number: Int, count: Int) {
     product_grows(digit, axis.base.power(count - 1), axis.base - 1, axis.base.power(count - 1))
   }
 }
+
+// The highest `level` digits of `mirrored(number, count)`.
+spec fn Axis.leading(self, number: Int, count: Int, level: Int) -> Int {
+  require 0 <= level <= count <= @places.size
+
+  @mirrored(number, count) / @base.power(count - level)
+}
+
+proof fn part_is_leading_digits(axis: Axis, index: Int, level: Int) {
+  require 0 <= level <= axis.places.size
+
+  claim axis.part(index, level) == axis.leading(index, axis.places.size, level)
+
+  numerator = axis.numerator(index)
+  parts = axis.base.power(level)
+  width = axis.base.power(axis.places.size - level)
+  mirrored_fits(axis, index, axis.places.size)
+  power_of_sum(axis.base, level, axis.places.size - level)
+  mul_monotonic(numerator % width + 1, width, parts)
+  division_is_unique(numerator * parts, parts * width, numerator / width, numerator % width * parts)
+}
+
+// The first leading digit is the image of the number's lowest, and the others come from the rest.
+proof fn leading_digits_split(axis: Axis, number: Int, count: Int, level: Int) {
+  require 1 <= level <= count <= axis.places.size
+
+  spec first = axis.places[count - 1].permutation.image(number % axis.base)
+  spec others = axis.leading(number / axis.base, count - 1, level - 1)
+  spec weight = axis.base.power(level - 1)
+  claim axis.leading(number, count, level) / weight == first
+  claim axis.leading(number, count, level) % weight == others
+
+  width = axis.base.power(count - level)
+  rest = axis.mirrored(number / axis.base, count - 1)
+  mirrored_fits(axis, number / axis.base, count - 1)
+  power_of_sum(axis.base, level - 1, count - level)
+  quotient_bound(rest, width, weight)
+  index_splits(first, others, weight)
+  division_is_unique(axis.mirrored(number, count), width, first * weight + others, rest % width)
+}
+
+proof fn leading_digits_fix_remainder(axis: Axis, a: Int, b: Int, count: Int, level: Int) {
+  require 0 <= a <= b, 0 <= level <= count <= axis.places.size
+  require axis.leading(a, count, level) == axis.leading(b, count, level)
+  decreases level
+
+  claim (b - a) % axis.base.power(level) == 0
+
+  if level > 0 {
+    base = axis.base
+    leading_digits_split(axis, a, count, level)
+    leading_digits_split(axis, b, count, level)
+    if a % base != b % base {
+      keeps_digits_apart(axis.places[count - 1].permutation, a % base, b % base)
+    }
+
+    prove a % base == b % base
+    prove a / base <= b / base
+    leading_digits_fix_remainder(axis, a / base, b / base, count - 1, level - 1)
+    times = (b / base - a / base) / base.power(level - 1)
+    prove b / base - a / base == times * base.power(level - 1)
+    prove b - a == (b / base - a / base) * base
+    division_is_unique(b - a, base.power(level), times, 0)
+  }
+}
