@@ -9,7 +9,9 @@
 
 pub module
 
-import ./axis { Axis, Progress }
+part blocks, proofs/blocks
+
+import ./axis { Axis, Progress, part_is_on_axis, parts_repeat_slowly }
 import ./fraction
 import ./primes
 
@@ -93,33 +95,6 @@ pub fn Sampler.point(self, index: Index) -> List<F64> {
   claim never panics
 
   @axes.map(axis => axis.coordinate(index).to_float())
-}
-
-// Why a grid has no block of samples that fills it.
-pub type GridError = too_fine(Size) | too_many_cells
-
-GridError is Shown {
-  fn text(self) -> Text {
-    match self {
-      :too_fine(dimension) => "the grid cuts dimension {dimension} more finely than its digits do"
-      :too_many_cells => "the grid has more cells than an Int can count"
-    }
-  }
-}
-
-// Returns the number of cells in the grid that cuts each dimension `d` into `base(d)` to the power
-// `levels[d]` equal parts. Any that many consecutive exact points put one in each cell. Dimensions
-// past the end of `levels` aren't cut.
-pub fn Sampler.block_size(self, levels: [Size]) -> Int fails GridError {
-  require levels.size <= @dimensions()
-
-  var cells = 1
-  for dimension, level in levels {
-    if level > @digits(dimension) { fail :too_fine(dimension) }
-    cells = cells.checked_mul(@base(dimension).pow(level)) else fail :too_many_cells
-  }
-
-  cells
 }
 
 // Steps through a sampler's points in order, which is quicker than asking for each by its index. It

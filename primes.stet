@@ -54,3 +54,46 @@ spec fn are_primes_below(primes: [Int], limit: Int) -> Bool {
       every i in 0..j { primes[i] < primes[j] }
     }
 }
+
+// A prime that divides neither factor doesn't divide their product. This is Euclid's lemma.
+pub proof fn prime_misses_product(prime: Int, a: Int, b: Int) {
+  require is_prime(prime), a >= 0, b >= 0, a % prime != 0, b % prime != 0
+
+  claim a * b % prime != 0
+
+  prime_misses_small_multiple(prime, a % prime, b)
+  ignores_multiples(a % prime * b, a / prime * b, prime)
+}
+
+pub proof fn prime_misses_power(prime: Int, other: Int, exponent: Int) {
+  require is_prime(prime), 1 <= other < prime, exponent >= 0
+
+  claim other.power(exponent) % prime != 0
+
+  if exponent > 0 {
+    prime_misses_power(prime, other, exponent - 1)
+    prime_misses_product(prime, other, other.power(exponent - 1))
+  }
+}
+
+// A power of a prime that misses one factor of a product has to divide the other.
+pub proof fn power_divides_other_factor(prime: Int, exponent: Int, a: Int, b: Int) {
+  require is_prime(prime), exponent >= 0, a >= 0, b >= 0
+  require a % prime != 0, a * b % prime.power(exponent) == 0
+  decreases exponent
+
+  claim b % prime.power(exponent) == 0
+
+  if exponent > 0 {
+    lower = prime.power(exponent - 1)
+    times = a * b / prime.power(exponent)
+    prove a * b == times * lower * prime
+    division_is_unique(a * b, prime, times * lower, 0)
+    if b % prime != 0 { prime_misses_product(prime, a, b) }
+    prove b == b / prime * prime
+    prove a * (b / prime) * prime == times * lower * prime
+    division_is_unique(a * (b / prime), lower, times, 0)
+    power_divides_other_factor(prime, exponent - 1, a, b / prime)
+    division_is_unique(b, prime.power(exponent), b / prime / lower, 0)
+  }
+}

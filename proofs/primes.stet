@@ -36,3 +36,29 @@ proof fn least_factor_is_prime(number: Int) {
     mul_monotonic(factor, other, factor)
   }
 }
+
+proof fn ignores_multiples(number: Int, times: Int, divisor: Int) {
+  require number >= 0, times >= 0, divisor >= 1
+
+  claim (number + times * divisor) % divisor == number % divisor
+
+  division_is_unique(number + times * divisor, divisor, number / divisor + times, number % divisor)
+}
+
+// If the prime divided this multiple, it would also divide the one for `prime % times`, which is
+// smaller, and so on down to 1.
+proof fn prime_misses_small_multiple(prime: Int, times: Int, number: Int) {
+  require is_prime(prime), 1 <= times < prime, number >= 0, number % prime != 0
+  decreases times
+
+  claim times * number % prime != 0
+
+  if times > 1 and times * number % prime == 0 {
+    smaller = prime % times
+    prime_misses_small_multiple(prime, smaller, number)
+    share = prime / times * (times * number / prime)
+    prove smaller * number + share * prime == number * prime
+    ignores_multiples(smaller * number, share, prime)
+    ignores_multiples(0, number, prime)
+  }
+}

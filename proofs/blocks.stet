@@ -1,0 +1,199 @@
+// Why a block fills its grid. Two points in one cell are a multiple of each dimension's number of
+// parts apart. Those numbers are powers of different primes, so the distance is a multiple of their
+// product, and no block is that long. With as many points as cells, each cell then has one.
+
+part of halton
+
+proof fn cell_count_grows(sampler: Sampler, levels: [Size], fewer: Int, more: Int) {
+  require 0 <= fewer <= more
+  decreases more
+
+  claim sampler.cell_count(levels, fewer) <= sampler.cell_count(levels, more)
+
+  if fewer < more {
+    cell_count_grows(sampler, levels, fewer, more - 1)
+    mul_monotonic(1, sampler.part_count(levels, more - 1), sampler.cell_count(levels, more - 1))
+  }
+}
+
+proof fn bases_are_rising_primes(sampler: Sampler, earlier: Int, later: Int) {
+  require 0 <= earlier <= later < sampler.axes.size
+
+  claim primes.is_prime(sampler.axes[later].base)
+  claim earlier == later or sampler.axes[earlier].base < sampler.axes[later].base
+
+  bases = sampler.axes.map(axis => axis.base)
+  prove bases[earlier] == sampler.axes[earlier].base and bases[later] == sampler.axes[later].base
+}
+
+proof fn later_base_misses_cell_count(sampler: Sampler, levels: [Size], count: Int, later: Int) {
+  require sampler.is_grid(levels), 0 <= count <= later < levels.size
+  decreases count
+
+  claim sampler.cell_count(levels, count) % sampler.axes[later].base != 0
+
+  if count > 0 {
+    prime = sampler.axes[later].base
+    last = count - 1
+    bases_are_rising_primes(sampler, last, later)
+    later_base_misses_cell_count(sampler, levels, last, later)
+    primes.prime_misses_power(prime, sampler.axes[last].base, levels[last])
+    primes.prime_misses_product(
+      prime,
+      sampler.cell_count(levels, last),
+      sampler.part_count(levels, last),
+    )
+  }
+}
+
+proof fn cell_count_divides_distance(sampler: Sampler, levels: [Size], a: Int, b: Int, count: Int) {
+  require sampler.is_grid(levels), 0 <= count <= levels.size, 0 <= a <= b
+  require sampler.cell_at(levels, a) == sampler.cell_at(levels, b)
+  decreases count
+
+  claim (b - a) % sampler.cell_count(levels, count) == 0
+
+  if count > 0 {
+    last = count - 1
+    cells = sampler.cell_count(levels, last)
+    times = (b - a) / cells
+    cell_count_divides_distance(sampler, levels, a, b, last)
+    prove sampler.cell_at(levels, a)[last] == sampler.cell_at(levels, b)[last]
+    parts_repeat_slowly(sampler.axes[last], a, b, levels[last])
+    bases_are_rising_primes(sampler, last, last)
+    later_base_misses_cell_count(sampler, levels, last, last)
+    prove b - a == cells * times
+    primes.power_divides_other_factor(sampler.axes[last].base, levels[last], cells, times)
+    division_is_unique(
+      b - a,
+      sampler.cell_count(levels, count),
+      times / sampler.part_count(levels, last),
+      0,
+    )
+  }
+}
+
+proof fn near_points_are_apart(sampler: Sampler, levels: [Size], a: Int, b: Int) {
+  require sampler.is_grid(levels), 0 <= a < b < a + sampler.cell_count(levels, levels.size)
+
+  claim sampler.cell_at(levels, a) != sampler.cell_at(levels, b)
+
+  if sampler.cell_at(levels, a) == sampler.cell_at(levels, b) {
+    cell_count_divides_distance(sampler, levels, a, b, levels.size)
+  }
+}
+
+proof fn point_is_in_a_cell(sampler: Sampler, levels: [Size], index: Int) {
+  require sampler.is_grid(levels)
+
+  claim sampler.is_cell(levels, sampler.cell_at(levels, index))
+
+  prove every dimension in 0..levels.size {
+    0 <= sampler.cell_at(levels, index)[dimension] < sampler.part_count(levels, dimension)
+  } by {
+    part_is_on_axis(sampler.axes[dimension], index, levels[dimension])
+  }
+}
+
+// Numbers the cells of a grid's first `count` dimensions, so that they can be counted.
+spec fn Sampler.cell_number(self, levels: [Size], cell: [Int], count: Int) -> Int {
+  decreases count
+
+  if not (1 <= count <= cell.size) { return 0 }
+  @cell_number(levels, cell, count - 1) * @part_count(levels, count - 1) + cell[count - 1]
+}
+
+proof fn cell_number_fits(sampler: Sampler, levels: [Size], cell: [Int], count: Int) {
+  require sampler.is_cell(levels, cell), 0 <= count <= levels.size
+  decreases count
+
+  claim 0 <= sampler.cell_number(levels, cell, count) < sampler.cell_count(levels, count)
+
+  if count > 0 {
+    last = count - 1
+    parts = sampler.part_count(levels, last)
+    cell_number_fits(sampler, levels, cell, last)
+    product_grows(
+      sampler.cell_number(levels, cell, last),
+      parts,
+      sampler.cell_count(levels, last) - 1,
+      parts,
+    )
+  }
+}
+
+proof fn number_fixes_cell(sampler: Sampler, levels: [Size], a: [Int], b: [Int], count: Int) {
+  require sampler.is_cell(levels, a), sampler.is_cell(levels, b), 0 <= count <= levels.size
+  decreases count
+
+  claim if sampler.cell_number(levels, a, count) == sampler.cell_number(levels, b, count) {
+    a[..count] == b[..count]
+  }
+
+  if count > 0 {
+    last = count - 1
+    cell_number_fits(sampler, levels, a, last)
+    cell_number_fits(sampler, levels, b, last)
+    index_splits(sampler.cell_number(levels, a, last), a[last], sampler.part_count(levels, last))
+    index_splits(sampler.cell_number(levels, b, last), b[last], sampler.part_count(levels, last))
+    number_fixes_cell(sampler, levels, a, b, last)
+  }
+}
+
+spec fn Sampler.number_at(self, levels: [Size], index: Int) -> Int {
+  opaque
+
+  if @is_grid(levels) { @cell_number(levels, @cell_at(levels, index), levels.size) } else { 0 }
+}
+
+proof fn point_has_a_number(sampler: Sampler, levels: [Size], index: Int, cell: [Int]) {
+  require sampler.is_grid(levels), sampler.is_cell(levels, cell)
+
+  claim 0 <= sampler.number_at(levels, index) < sampler.cell_count(levels, levels.size)
+  claim if sampler.number_at(levels, index) == sampler.cell_number(levels, cell, levels.size) {
+    sampler.cell_at(levels, index) == cell
+  }
+
+  point_is_in_a_cell(sampler, levels, index)
+  cell_number_fits(sampler, levels, sampler.cell_at(levels, index), levels.size)
+  number_fixes_cell(sampler, levels, sampler.cell_at(levels, index), cell, levels.size)
+}
+
+proof fn near_numbers_differ(sampler: Sampler, levels: [Size], a: Int, b: Int) {
+  require sampler.is_grid(levels), 0 <= a < b < a + sampler.cell_count(levels, levels.size)
+
+  claim sampler.number_at(levels, a) != sampler.number_at(levels, b)
+
+  near_points_are_apart(sampler, levels, a, b)
+  point_is_in_a_cell(sampler, levels, b)
+  point_has_a_number(sampler, levels, a, sampler.cell_at(levels, b))
+}
+
+proof fn block_reaches_cell(sampler: Sampler, levels: [Size], start: Int, cell: [Int]) {
+  require sampler.is_grid(levels), sampler.is_cell(levels, cell), start >= 0
+
+  spec size = sampler.cell_count(levels, levels.size)
+  claim any index in start..start + size { sampler.cell_at(levels, index) == cell }
+
+  block = range_list(start, start + size)
+  wanted = sampler.cell_number(levels, cell, levels.size)
+  prove every j in 0..size {
+    every i in 0..j {
+      sampler.number_at(levels, block[i]) != sampler.number_at(levels, block[j])
+    }
+  } by {
+    near_numbers_differ(sampler, levels, block[i], block[j])
+  }
+
+  prove every index in block { 0 <= sampler.number_at(levels, index) < size } by {
+    point_has_a_number(sampler, levels, index, cell)
+  }
+
+  pigeonhole_in_range(block, index => sampler.number_at(levels, index), 0, size)
+  cell_number_fits(sampler, levels, cell, levels.size)
+  prove any index in block { sampler.number_at(levels, index) == wanted }
+  if block.first_where(index => sampler.number_at(levels, index) == wanted) is some(found) {
+    point_has_a_number(sampler, levels, found, cell)
+    prove start <= found < start + size and sampler.cell_at(levels, found) == cell
+  }
+}
