@@ -11,6 +11,7 @@ pub module
 
 part blocks, proofs/blocks
 
+import cost
 import ./axis { Axis, Progress, part_is_on_axis, parts_repeat_slowly }
 import ./fraction
 import ./primes
@@ -48,12 +49,17 @@ pub fn Sampler.dimensions(self) -> Size { @axes.size }
 pub fn Sampler.base(self, dimension: Size) -> Int {
   require dimension < @dimensions()
 
+  claim primes.is_prime(result)
+
+  proof bases_are_rising_primes(self, dimension, dimension)
   @axes[dimension].base
 }
 
 // Returns how many digits a dimension's coordinates have, which is as many as fit in 53 bits.
 pub fn Sampler.digits(self, dimension: Size) -> Size {
   require dimension < @dimensions()
+
+  claim @base(dimension).power(result) <= 1 << 53 < @base(dimension).power(result + 1)
 
   @axes[dimension].digits()
 }
@@ -63,6 +69,7 @@ pub fn Sampler.exact_coordinate(self, index: Index, dimension: Size) -> Fraction
   require dimension < @dimensions()
 
   claim @is_coordinate(result, index, dimension)
+  claim cost.steps() <= 17 * @digits(dimension)
   claim never panics
   claim never allocates
 
@@ -74,6 +81,7 @@ pub fn Sampler.coordinate(self, index: Index, dimension: Size) -> F64 {
   require dimension < @dimensions()
 
   claim result == @exact_coordinate(index, dimension).to_float()
+  claim cost.steps() <= 17 * @digits(dimension)
   claim never panics
   claim never allocates
 
@@ -83,6 +91,7 @@ pub fn Sampler.coordinate(self, index: Index, dimension: Size) -> F64 {
 // Returns all of a point's coordinates, as exact fractions.
 pub fn Sampler.exact_point(self, index: Index) -> List<Fraction> {
   claim @is_point(result, index)
+  claim cost.steps() <= @axes.sum(axis => 20 * axis.digits())
   claim never panics
 
   @axes.map(axis => axis.coordinate(index))
@@ -92,6 +101,7 @@ pub fn Sampler.exact_point(self, index: Index) -> List<Fraction> {
 pub fn Sampler.point(self, index: Index) -> List<F64> {
   claim result.size == @dimensions()
   claim every dimension, x in result { x == @coordinate(index, dimension) }
+  claim cost.steps() <= @axes.sum(axis => 20 * axis.digits())
   claim never panics
 
   @axes.map(axis => axis.coordinate(index).to_float())
