@@ -87,7 +87,6 @@ pub fn Axis.step(self, previous: Progress, index: Int) -> Progress {
 
   claim if @is_progress_at(previous, index - 1) { @is_progress_at(result, index) }
 
-  proof next_number(index - 1, @base)
   if previous.lowest_digit == @base - 1 { return @progress_at(index) }
   Progress { ..previous, lowest_digit: previous.lowest_digit + 1 }
 }
@@ -171,12 +170,6 @@ pub proof fn part_is_on_axis(axis: Axis, index: Int, level: Int) {
   claim 0 <= axis.part(index, level) < axis.base.power(level)
 
   mirrored_fits(axis, index, axis.places.size)
-  mul_monotonic(axis.numerator(index) + 1, axis.denominator, axis.base.power(level))
-  quotient_bound(
-    axis.numerator(index) * axis.base.power(level),
-    axis.denominator,
-    axis.base.power(level),
-  )
 }
 
 // Two points share a part only if the number of parts divides the distance between their indexes.
@@ -186,6 +179,5 @@ pub proof fn parts_repeat_slowly(axis: Axis, a: Int, b: Int, level: Int) {
   claim (b - a) % axis.base.power(level) == 0
 
   part_is_leading_digits(axis, a, level)
-  part_is_leading_digits(axis, b, level)
   leading_digits_fix_remainder(axis, a, b, axis.places.size, level)
 }

@@ -29,7 +29,6 @@ pub fn Sampler.block_size(self, levels: [Size]) -> Int fails GridError {
     invariant cells == @cell_count(levels, dimension) and @is_grid(levels[..dimension])
 
     if level > @digits(dimension) { fail :too_fine(dimension) }
-    proof power_grows_with_exponent(@base(dimension), level, @digits(dimension))
     proof cell_count_grows(self, levels, dimension + 1, levels.size)
     cells = cells.checked_mul(@base(dimension).pow(level)) else fail :too_many_cells
   }

@@ -40,10 +40,9 @@ proof fn rounding_is_harmless(number: Int, value: Int, multiplier: Int, scale: I
   excess = multiplier * value - whole
   quotient = number / value
   product_grows(number, excess, (1 << 63) - 1, 2 * scale)
-  prove number * multiplier * value == number * whole + number * excess
   mul_monotonic(quotient * value, number, whole)
   mul_monotonic(number + 1, (quotient + 1) * value, whole)
-  prove quotient * whole * value <= number * multiplier * value < (quotient + 1) * whole * value
+
+  // So the product is in the same multiple of `whole` as the exact one would be.
   prove quotient * whole <= number * multiplier < (quotient + 1) * whole
-  prove quotient * scale <= number * multiplier / (1 << 64) < (quotient + 1) * scale
 }

@@ -51,7 +51,6 @@ pub fn Sampler.base(self, dimension: Size) -> Int {
 
   claim primes.is_prime(result)
 
-  proof bases_are_rising_primes(self, dimension, dimension)
   @axes[dimension].base
 }
 

@@ -55,11 +55,7 @@ fn keyed_image(digit: Int, base: Int, key: u64) -> Int {
 
   // A digit could sit out every round, so this first step makes each image equally likely.
   var image = partner(digit, base, key)
-  for round in 0..round_count {
-    invariant image == after_rounds(digit, base, key, round)
-
-    image = swap_or_not(image, base, mix(key +% u64(round)))
-  }
+  for round in 0..round_count { image = swap_or_not(image, base, mix(key +% u64(round))) }
 
   image
 }

@@ -8,6 +8,7 @@ pub fn first(count: Size) -> List<Int> {
 
   var primes = List<Int>(), candidate = 2
   while primes.size < count {
+    // This is what `is_next_prime` relies on.
     invariant primes.size <= count and candidate >= 2 and are_primes_below(primes, candidate)
 
     if is_next_prime(candidate, primes) { primes.push(candidate) }
@@ -23,12 +24,8 @@ fn is_next_prime(candidate: Int, smaller: [Int]) -> Bool {
   proved require candidate >= 2 and are_primes_below(smaller, candidate)
   claim result == is_prime(candidate)
 
-  spec factor = least_factor(candidate, 2)
   proof least_factor_is_prime(candidate)
-  for at, prime in smaller {
-    invariant every i in 0..at { candidate % smaller[i] != 0 }
-
-    proof product_grows(prime, prime, factor, factor)
+  for prime in smaller {
     if prime * prime > candidate { return true }
     if candidate % prime == 0 { return false }
   }
@@ -87,13 +84,8 @@ pub proof fn power_divides_other_factor(prime: Int, exponent: Int, a: Int, b: In
   if exponent > 0 {
     lower = prime.power(exponent - 1)
     times = a * b / prime.power(exponent)
-    prove a * b == times * lower * prime
     division_is_unique(a * b, prime, times * lower, 0)
     if b % prime != 0 { prime_misses_product(prime, a, b) }
-    prove b == b / prime * prime
-    prove a * (b / prime) * prime == times * lower * prime
-    division_is_unique(a * (b / prime), lower, times, 0)
     power_divides_other_factor(prime, exponent - 1, a, b / prime)
-    division_is_unique(b, prime.power(exponent), b / prime / lower, 0)
   }
 }

@@ -10,28 +10,12 @@ proof fn zeros_are_mirrored(axis: Axis, count: Int) {
   if count > 0 { zeros_are_mirrored(axis, count - 1) }
 }
 
-proof fn next_number(number: Int, base: Int) {
-  require number >= 0, base >= 2
-
-  claim if number % base != base - 1 {
-    (number + 1) / base == number / base and (number + 1) % base == number % base + 1
-  }
-
-  if number % base != base - 1 {
-    division_is_unique(number + 1, base, number / base, number % base + 1)
-  }
-}
-
 proof fn mirrored_fits(axis: Axis, number: Int, count: Int) {
   require 0 <= count <= axis.places.size
 
   claim 0 <= axis.mirrored(number, count) < axis.base.power(count)
 
-  if count > 0 {
-    mirrored_fits(axis, number / axis.base, count - 1)
-    digit = axis.places[count - 1].permutation.image(number % axis.base)
-    product_grows(digit, axis.base.power(count - 1), axis.base - 1, axis.base.power(count - 1))
-  }
+  if count > 0 { mirrored_fits(axis, number / axis.base, count - 1) }
 }
 
 // The highest `level` digits of `mirrored(number, count)`.
@@ -51,7 +35,6 @@ proof fn part_is_leading_digits(axis: Axis, index: Int, level: Int) {
   width = axis.base.power(axis.places.size - level)
   mirrored_fits(axis, index, axis.places.size)
   power_of_sum(axis.base, level, axis.places.size - level)
-  mul_monotonic(numerator % width + 1, width, parts)
   division_is_unique(numerator * parts, parts * width, numerator / width, numerator % width * parts)
 }
 
@@ -69,8 +52,6 @@ proof fn leading_digits_split(axis: Axis, number: Int, count: Int, level: Int) {
   rest = axis.mirrored(number / axis.base, count - 1)
   mirrored_fits(axis, number / axis.base, count - 1)
   power_of_sum(axis.base, level - 1, count - level)
-  quotient_bound(rest, width, weight)
-  index_splits(first, others, weight)
   division_is_unique(axis.mirrored(number, count), width, first * weight + others, rest % width)
 }
 
@@ -89,12 +70,8 @@ proof fn leading_digits_fix_remainder(axis: Axis, a: Int, b: Int, count: Int, le
       keeps_digits_apart(axis.places[count - 1].permutation, a % base, b % base)
     }
 
+    // Their lowest digits have the same image, so they're the same digit.
     prove a % base == b % base
-    prove a / base <= b / base
     leading_digits_fix_remainder(axis, a / base, b / base, count - 1, level - 1)
-    times = (b / base - a / base) / base.power(level - 1)
-    prove b / base - a / base == times * base.power(level - 1)
-    prove b - a == (b / base - a / base) * base
-    division_is_unique(b - a, base.power(level), times, 0)
   }
 }

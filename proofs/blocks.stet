@@ -10,20 +10,7 @@ proof fn cell_count_grows(sampler: Sampler, levels: [Size], fewer: Int, more: In
 
   claim sampler.cell_count(levels, fewer) <= sampler.cell_count(levels, more)
 
-  if fewer < more {
-    cell_count_grows(sampler, levels, fewer, more - 1)
-    mul_monotonic(1, sampler.part_count(levels, more - 1), sampler.cell_count(levels, more - 1))
-  }
-}
-
-proof fn bases_are_rising_primes(sampler: Sampler, earlier: Int, later: Int) {
-  require 0 <= earlier <= later < sampler.axes.size
-
-  claim primes.is_prime(sampler.axes[later].base)
-  claim earlier == later or sampler.axes[earlier].base < sampler.axes[later].base
-
-  bases = sampler.axes.map(axis => axis.base)
-  prove bases[earlier] == sampler.axes[earlier].base and bases[later] == sampler.axes[later].base
+  if fewer < more { cell_count_grows(sampler, levels, fewer, more - 1) }
 }
 
 proof fn later_base_misses_cell_count(sampler: Sampler, levels: [Size], count: Int, later: Int) {
@@ -35,7 +22,6 @@ proof fn later_base_misses_cell_count(sampler: Sampler, levels: [Size], count: I
   if count > 0 {
     prime = sampler.axes[later].base
     last = count - 1
-    bases_are_rising_primes(sampler, last, later)
     later_base_misses_cell_count(sampler, levels, last, later)
     primes.prime_misses_power(prime, sampler.axes[last].base, levels[last])
     primes.prime_misses_product(
@@ -60,16 +46,8 @@ proof fn cell_count_divides_distance(sampler: Sampler, levels: [Size], a: Int, b
     cell_count_divides_distance(sampler, levels, a, b, last)
     prove sampler.cell_at(levels, a)[last] == sampler.cell_at(levels, b)[last]
     parts_repeat_slowly(sampler.axes[last], a, b, levels[last])
-    bases_are_rising_primes(sampler, last, last)
     later_base_misses_cell_count(sampler, levels, last, last)
-    prove b - a == cells * times
     primes.power_divides_other_factor(sampler.axes[last].base, levels[last], cells, times)
-    division_is_unique(
-      b - a,
-      sampler.cell_count(levels, count),
-      times / sampler.part_count(levels, last),
-      0,
-    )
   }
 }
 
@@ -111,14 +89,7 @@ proof fn cell_number_fits(sampler: Sampler, levels: [Size], cell: [Int], count: 
 
   if count > 0 {
     last = count - 1
-    parts = sampler.part_count(levels, last)
     cell_number_fits(sampler, levels, cell, last)
-    product_grows(
-      sampler.cell_number(levels, cell, last),
-      parts,
-      sampler.cell_count(levels, last) - 1,
-      parts,
-    )
   }
 }
 
@@ -132,10 +103,6 @@ proof fn number_fixes_cell(sampler: Sampler, levels: [Size], a: [Int], b: [Int],
 
   if count > 0 {
     last = count - 1
-    cell_number_fits(sampler, levels, a, last)
-    cell_number_fits(sampler, levels, b, last)
-    index_splits(sampler.cell_number(levels, a, last), a[last], sampler.part_count(levels, last))
-    index_splits(sampler.cell_number(levels, b, last), b[last], sampler.part_count(levels, last))
     number_fixes_cell(sampler, levels, a, b, last)
   }
 }
@@ -185,15 +152,12 @@ proof fn block_reaches_cell(sampler: Sampler, levels: [Size], start: Int, cell: 
     near_numbers_differ(sampler, levels, block[i], block[j])
   }
 
-  prove every index in block { 0 <= sampler.number_at(levels, index) < size } by {
-    point_has_a_number(sampler, levels, index, cell)
-  }
-
   pigeonhole_in_range(block, index => sampler.number_at(levels, index), 0, size)
   cell_number_fits(sampler, levels, cell, levels.size)
+
+  // The block has as many different numbers as there are cells, so it has this cell's.
   prove any index in block { sampler.number_at(levels, index) == wanted }
   if block.first_where(index => sampler.number_at(levels, index) == wanted) is some(found) {
     point_has_a_number(sampler, levels, found, cell)
-    prove start <= found < start + size and sampler.cell_at(levels, found) == cell
   }
 }

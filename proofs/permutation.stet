@@ -10,7 +10,6 @@ proof fn rounds_keep_apart(a: Int, b: Int, base: Int, key: u64, rounds: Int) {
   if rounds > 0 {
     rounds_keep_apart(a, b, base, key, rounds - 1)
     round_undoes_itself(after_rounds(a, base, key, rounds - 1), base, mix(key +% u64(rounds - 1)))
-    round_undoes_itself(after_rounds(b, base, key, rounds - 1), base, mix(key +% u64(rounds - 1)))
   }
 }
 

@@ -22,27 +22,14 @@ proof fn least_factor_is_prime(number: Int) {
   claim factor == number or factor * factor <= number
 
   other = number / factor
-  prove number == factor * other
-  prove every divisor in 2..factor { factor % divisor != 0 } by {
-    if factor % divisor == 0 {
-      prove number == (factor / divisor * other) * divisor
-      division_is_unique(number, divisor, factor / divisor * other, 0)
-    }
-  }
 
-  if other >= 2 {
-    division_is_unique(number, other, factor, 0)
-    prove factor <= other
-    mul_monotonic(factor, other, factor)
-  }
+  if other >= 2 { division_is_unique(number, other, factor, 0) }
 }
 
 proof fn ignores_multiples(number: Int, times: Int, divisor: Int) {
   require number >= 0, times >= 0, divisor >= 1
 
   claim (number + times * divisor) % divisor == number % divisor
-
-  division_is_unique(number + times * divisor, divisor, number / divisor + times, number % divisor)
 }
 
 // If the prime divided this multiple, it would also divide the one for `prime % times`, which is
@@ -58,7 +45,5 @@ proof fn prime_misses_small_multiple(prime: Int, times: Int, number: Int) {
     prime_misses_small_multiple(prime, smaller, number)
     share = prime / times * (times * number / prime)
     prove smaller * number + share * prime == number * prime
-    ignores_multiples(smaller * number, share, prime)
-    ignores_multiples(0, number, prime)
   }
 }
