@@ -1,4 +1,5 @@
 import random
+import tasks
 
 fn seeded(dimensions: Size, seed: u64) -> Sampler {
   var rng = random.new(seed)
@@ -106,4 +107,32 @@ test "cursors on one sampler don't disturb each other" {
   first.advance()
   second.advance()
   expect first.point() == sampler.point(1) and second.point() == sampler.point(101)
+}
+
+test "tasks that share a sampler each get their own stretch of the sequence" {
+  sampler = seeded(3, 1)
+  stretches = tasks.map([0, 10, 20], start => {
+    var cursor = sampler.cursor(start), points = List<List<Fraction>>()
+    for _ in 0..10 {
+      points.push(cursor.exact_point())
+      _ = Timer.sleep(1ms)  // This lets the other tasks run in between.
+      cursor.advance()
+    }
+
+    points
+  })
+
+  expect stretches.flat_map(points => points)
+    == List.filled_by(30, index => sampler.exact_point(index))
+}
+
+test "over many scramblings, the first point falls evenly in a grid that's finer than the bases" {
+  var rng = random.new(1), counts = Map<(Int, Int), Int>()
+  for _ in 0..4000 {
+    point = Sampler.new(2, () => rng.next()).exact_point(0)
+    counts.increment((point[0].part(4), point[1].part(4)))
+  }
+
+  // A count's standard deviation is 15.
+  expect counts.size == 16 and counts.all((_, count) => 200 <= count <= 300)
 }
