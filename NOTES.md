@@ -11,3 +11,10 @@
 4. A coordinate is never below 0 and never reaches 1, even as a float.
 5. My random numbers are drawn once, when the sampler is made, and the same numbers give me the same points.
 6. A point costs me no more than dimensions times digits, however far along its index is.
+
+## Other rules
+- If the source of random numbers fails, `Sampler.new` fails with the same failure.
+- A sampler may have no dimensions, and its points are then empty.
+- A source that always returns `u64.max_value()` leaves the first 1,028 dimensions unscrambled.
+- A cursor that can't advance stays where it was.
+- If a grid is both too fine and too large, `block_size` reports the problem that it meets first, in the order of the dimensions.

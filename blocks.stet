@@ -15,8 +15,8 @@ GridError is Shown {
 }
 
 // Returns the number of cells in the grid that cuts each dimension `d` into `base(d)` to the power
-// `levels[d]` equal parts. Any that many consecutive exact points put one in each cell. Dimensions
-// past the end of `levels` aren't cut.
+// `levels[d]` equal parts. A block of that many consecutive exact points has one in each cell.
+// Dimensions past the end of `levels` aren't cut.
 pub fn Sampler.block_size(self, levels: [Size]) -> Int fails GridError {
   require levels.size <= @dimensions()
 

@@ -68,6 +68,8 @@ pub fn Sampler.exact_coordinate(self, index: Index, dimension: Size) -> Fraction
   require dimension < @dimensions()
 
   claim @is_coordinate(result, index, dimension)
+
+  // A digit takes one step, and 16 more if its base is too large for a table.
   claim cost.steps() <= 17 * @digits(dimension)
   claim never panics
   claim never allocates
