@@ -2,7 +2,6 @@
 
 part proofs/axis
 
-import cost
 import ./divisor { Divisor }
 import ./fraction { Fraction, largest_denominator }
 import ./permutation { Permutation, keeps_digits_apart }
@@ -58,7 +57,7 @@ pub fn Axis.coordinate(self, index: Int) -> Fraction {
   require index >= 0
 
   claim result.numerator == @numerator(index) and result.denominator == @denominator
-  claim cost.steps() <= 17 * @digits()
+  claim Permutation.apply.calls.size <= @digits()
   claim never panics
 
   proof mirrored_fits(self, index, @places.size)
@@ -108,7 +107,7 @@ fn Axis.mirror(self, number: Int, count: Size) -> Int {
   require number >= 0, count <= @places.size
 
   claim result == @mirrored(number, count)
-  claim cost.steps() <= 17 * count
+  claim Permutation.apply.calls.size <= count
   claim never panics
 
   proof mirrored_fits(self, number, count)

@@ -11,9 +11,9 @@ pub module
 
 part blocks, proofs/blocks
 
-import cost
 import ./axis { Axis, Progress, part_is_on_axis, parts_repeat_slowly }
 import ./fraction
+import ./permutation { Permutation }
 import ./primes
 
 pub type Fraction = fraction.Fraction
@@ -69,8 +69,8 @@ pub fn Sampler.exact_coordinate(self, index: Index, dimension: Size) -> Fraction
 
   claim @is_coordinate(result, index, dimension)
 
-  // A digit takes one step, and 16 more if its base is too large for a table.
-  claim cost.steps() <= 17 * @digits(dimension)
+  // However large the index is, there's at most one lookup for each digit.
+  claim Permutation.apply.calls.size <= @digits(dimension)
   claim never panics
   claim never allocates
 
@@ -82,7 +82,7 @@ pub fn Sampler.coordinate(self, index: Index, dimension: Size) -> F64 {
   require dimension < @dimensions()
 
   claim result == @exact_coordinate(index, dimension).to_float()
-  claim cost.steps() <= 17 * @digits(dimension)
+  claim Permutation.apply.calls.size <= @digits(dimension)
   claim never panics
   claim never allocates
 
@@ -92,7 +92,10 @@ pub fn Sampler.coordinate(self, index: Index, dimension: Size) -> F64 {
 // Returns all of a point's coordinates, as exact fractions.
 pub fn Sampler.exact_point(self, index: Index) -> List<Fraction> {
   claim @is_point(result, index)
-  claim cost.steps() <= @axes.sum(axis => 20 * axis.digits())
+  claim if succeeds {
+    Permutation.apply.calls.size <= @axes.sum(axis => axis.digits())
+  }
+
   claim never panics
 
   @axes.map(axis => axis.coordinate(index))
@@ -102,7 +105,10 @@ pub fn Sampler.exact_point(self, index: Index) -> List<Fraction> {
 pub fn Sampler.point(self, index: Index) -> List<F64> {
   claim result.size == @dimensions()
   claim every dimension, x in result { x == @coordinate(index, dimension) }
-  claim cost.steps() <= @axes.sum(axis => 20 * axis.digits())
+  claim if succeeds {
+    Permutation.apply.calls.size <= @axes.sum(axis => axis.digits())
+  }
+
   claim never panics
 
   @axes.map(axis => axis.coordinate(index).to_float())

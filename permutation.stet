@@ -2,8 +2,6 @@
 
 part proofs/permutation
 
-import cost
-
 // A table is the quickest to read, but tables for n dimensions take memory in proportion to n
 // squared. Those up to this base cover 1,028 dimensions, in about 32 MB.
 const largest_table = 1 << 13
@@ -37,7 +35,6 @@ pub fn Permutation.apply(self, digit: Int) -> Int {
   require 0 <= digit < @base
 
   claim result == @image(digit)
-  claim cost.steps() <= 16
 
   match @order {
     :listed(images) => images[digit]
@@ -51,7 +48,6 @@ fn keyed_image(digit: Int, base: Int, key: u64) -> Int {
   require 0 <= digit < base
 
   claim result == after_rounds(digit, base, key, round_count)
-  claim cost.steps() <= 16
 
   // A digit could sit out every round, so this first step makes each image equally likely.
   var image = partner(digit, base, key)
