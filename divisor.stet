@@ -40,6 +40,8 @@ proof fn rounding_is_harmless(number: Int, value: Int, multiplier: Int, scale: I
   excess = multiplier * value - whole
   quotient = number / value
   product_grows(number, excess, (1 << 63) - 1, 2 * scale)
+
+  // The number is between two multiples of the value, and stays there when all three are scaled.
   mul_monotonic(quotient * value, number, whole)
   mul_monotonic(number + 1, (quotient + 1) * value, whole)
 
