@@ -9,11 +9,12 @@
 2. Asking for an index directly gives me the same point as stepping to it.
 3. Each dimension has its own prime base, and my coordinate is the index's digits in that base, permuted and mirrored.
 4. A coordinate is never below 0 and never reaches 1, even as a float.
-5. My random numbers are drawn once, when the sampler is made, and the same numbers give me the same points.
+5. My random numbers are drawn once, when the sampler is made, and the same numbers give me the same points, in later versions too.
 6. A point costs me no more than dimensions times digits, however far along its index is.
 
 ## Other rules
 - If the source of random numbers fails, `Sampler.new` fails with the same failure.
+- How many random numbers a sampler takes depends only on its dimensions, and doesn't change between versions.
 - A sampler may have no dimensions, and its points are then empty.
 - A source that always returns `u64.max_value()` leaves the first 1,028 dimensions unscrambled.
 - A cursor that can't advance stays where it was.

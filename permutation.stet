@@ -1,4 +1,7 @@
 // A random order of the digits of one base.
+//
+// Users keep a seed and expect the same points later, so every constant here, and the order in
+// which random numbers are used, has to stay as it is.
 
 part proofs/permutation
 

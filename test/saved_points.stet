@@ -1,0 +1,54 @@
+// Pins the points that a seed gives, in more dimensions than tests/saved_points.tests can. A user
+// may have kept just a seed and an index, so if a checksum moves, mend the code and not the number.
+
+import halton { Sampler }
+import random
+
+const dimension_count = 200_000
+
+// The modulus is a prime that's larger than any numerator, so a change to any one of them shows.
+fn add_to_checksum(checksum: Int, numerator: Int) -> Int {
+  Int((i128(checksum) * 1_000_003 + numerator) % ((1 << 61) - 1))
+}
+
+// Covers every digit in every place of these dimensions, by indexes such as 111, 222 and 333.
+fn checksum_of_permutations(sampler: Sampler, from: Size, to: Size) -> Int {
+  var checksum = 0
+  for dimension in from..to {
+    base = sampler.base(dimension)
+    all_ones = (base.pow(sampler.digits(dimension)) - 1) / (base - 1)
+    for digit in 0..base {
+      coordinate = sampler.exact_coordinate(digit * all_ones, dimension)
+      checksum = add_to_checksum(checksum, coordinate.numerator)
+    }
+  }
+
+  checksum
+}
+
+fn checksum_of_point(sampler: Sampler, index: Int) -> Int {
+  var checksum = 0
+  for coordinate in sampler.exact_point(index) {
+    checksum = add_to_checksum(checksum, coordinate.numerator)
+  }
+
+  checksum
+}
+
+fn main() {
+  var rng = random.new(2027)
+  sampler = Sampler.new(dimension_count, () => rng.next())
+  if checksum_of_permutations(sampler, 0, 1028) != 2225115488066265380 {
+    panic("a seed gives other tables than it did")
+  }
+
+  if checksum_of_permutations(sampler, 1028, 1040) != 1687432565346385552 {
+    panic("a seed gives other keyed permutations than it did")
+  }
+
+  if checksum_of_point(sampler, Int.max_value()) != 257485357330950744 {
+    panic("a seed gives another last point than it did")
+  }
+
+  if rng.next() != 18206321856153592639 { panic("a sampler took more or fewer random numbers") }
+}
