@@ -29,7 +29,9 @@ pub type Sampler { axes: List<Axis> }
 // used again after this call. If it fails, so does this.
 //
 // The dimensions are drawn in order, so asking for more of them doesn't change the earlier ones.
-pub fn Sampler.new<E>(dimensions: Size, next_random: fn() -> u64 fails E) -> Sampler fails E {
+// It uses no port, so nothing but `next_random` can decide the points.
+pub fn Sampler.new<E>(dimensions: Size, next_random: fn() -> u64 fails E) -> Sampler fails E
+    uses nothing {
   claim if succeeds { result.dimensions() == dimensions }
 
   bases = primes.first(dimensions)

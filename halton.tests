@@ -48,6 +48,28 @@ test "a source's failure reaches the caller" {
   expect Sampler.new(1, () => numbers.pop() else fail OutOfNumbers {}) fails OutOfNumbers {}
 }
 
+data FailedDraw { position: Int }
+
+// Returns the sampler of a source that fails at one draw, and would go on working after it.
+fn draw_with_failure(dimensions: Size, position: Int) -> Sampler {
+  var count = 0
+  Sampler.new(dimensions, () => {
+    count += 1
+    if count == position { fail FailedDraw { position } }
+    0
+  })
+}
+
+test "a failure isn't skipped or retried, whichever draw it comes at" {
+  position = each(1..=207)
+  expect draw_with_failure(3, position) fails FailedDraw { position: reported }
+    and reported == position
+}
+
+test "a source may be a port, though making a sampler uses none itself" {
+  expect Sampler.new(2, () => Random.bytes(8).load_le64(0)).dimensions() == 2
+}
+
 test "scrambling breaks up the line that two large bases would draw" {
   // These are the bases 227 and 229.
   plain = Sampler.new(50, () => u64.max_value())

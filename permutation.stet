@@ -97,6 +97,7 @@ fn scale(bits: u64, limit: Int) -> Int {
   require limit >= 1
 
   claim 0 <= result < limit
+  claim result == Int(bits) * limit / (1 << 64)
 
   Int(bits.mul_high(u64(limit)))
 }

@@ -19,6 +19,14 @@ test "a source that's stuck on one number still gives a permutation" (base: Smal
   expect uses_each_digit_once(Permutation.draw(base, () => bits), base)
 }
 
+data OutOfNumbers {}
+
+test "a source's failure is passed on, for a table and for a key" {
+  var numbers = List<u64>()
+  base = each(2, largest_table + 1)
+  expect Permutation.draw(base, () => numbers.pop() else fail OutOfNumbers {}) fails OutOfNumbers {}
+}
+
 test "the highest random numbers leave every digit in its place" {
   expect images_of(Permutation.draw(5, () => u64.max_value()), 5) == [0, 1, 2, 3, 4]
 }
@@ -52,4 +60,63 @@ test "keys send two neighboring digits to independent places" {
 
   // A count's standard deviation is 31.
   expect counts.size == 16 and counts.all((_, count) => 900 <= count <= 1100)
+}
+
+// The pinned points cover one seed, and these plain versions hold the draw still for all the rest.
+// They share no helper or constant with the code, so that a change there can't move both.
+
+type TableBase = Int where 2 <= it <= 8192
+type KeyedBase = Int where 8192 < it <= 1 << 53
+
+fn plain_scale(bits: u64, limit: Int) -> Int { Int((i128(bits) * limit) >> 64) }
+
+fn plain_table(base: Int, edit rng: random.Rng) -> List<Int> {
+  var undrawn = List.filled_by(base, digit => digit), drawn = List<Int>()
+  while undrawn.size > 1 {
+    drawn.push(undrawn.swap_remove(plain_scale(rng.next(), undrawn.size)))
+  }
+
+  undrawn + drawn.reversed()
+}
+
+fn plain_mix(bits: u64) -> u64 {
+  first = (bits ^ (bits >> 30)) *% 0xbf58_476d_1ce4_e5b9
+  second = (first ^ (first >> 27)) *% 0x94d0_49bb_1331_11eb
+  second ^ (second >> 31)
+}
+
+fn plain_keyed_image(digit: Int, base: Int, key: u64) -> Int {
+  var image = (plain_scale(key, base) - digit).floor_mod(base)
+  for round in 0..16 {
+    round_key = plain_mix(key +% u64(round))
+    other = (plain_scale(round_key, base) - image).floor_mod(base)
+    if plain_mix(round_key ^ u64(max(image, other))) >= 0x8000_0000_0000_0000 { image = other }
+  }
+
+  image
+}
+
+test "a table is the one that a plain shuffle draws" (base: TableBase, seed: u64) {
+  var rng = random.new(seed), plain_rng = random.new(seed)
+  expect images_of(Permutation.draw(base, () => rng.next()), base)
+    == plain_table(base, edit plain_rng)
+  expect rng.next() == plain_rng.next()
+}
+
+test "a large base takes one number as its key" (base: KeyedBase, seed: u64) {
+  var rng = random.new(seed), plain_rng = random.new(seed)
+  permutation = Permutation.draw(base, () => rng.next())
+  key = plain_rng.next()
+  expect rng.next() == plain_rng.next()
+  for digit in [0, rng.below(base), base - 1] {
+    expect permutation.apply(digit) == plain_keyed_image(digit, base, key)
+  }
+}
+
+test "the rounds' keys wrap around, for a key at either end" {
+  key = each(0, u64.max_value() - 7, u64.max_value())
+  permutation = Permutation.draw(8209, () => key)
+  expect every digit in 0..100 {
+    permutation.apply(digit) == plain_keyed_image(digit, 8209, key)
+  }
 }
