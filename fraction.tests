@@ -1,3 +1,8 @@
+import random
+import ./primes
+
+const bases = primes.first(1100)
+
 fn just_under_one(denominator: Int) -> Fraction {
   Fraction { numerator: denominator - 1, denominator }
 }
@@ -30,4 +35,63 @@ test "the highest fractions stay below 1 as floats" {
 test "both floats are in range, and agree" (fraction: Fraction) {
   (narrow, wide) = (F64(fraction.to_f32()), fraction.to_float())
   expect 0.0 <= narrow <= wide < 1.0 and wide - narrow <= 1.0 / 16_777_216.0
+}
+
+// Whether no other F64 is nearer to a fraction than `float`. It's worked out in integers, from the
+// float's bits, so that nothing is rounded.
+fn is_nearest(float: F64, fraction: Fraction) -> Bool {
+  if fraction.numerator == 0 { return float.bits() == 0 }
+
+  // Floats that aren't negative are in the same order as their bits.
+  below = F64.from_bits(float.bits() - 1)
+  above = F64.from_bits(float.bits() + 1)
+
+  // Every distance is measured in steps of the lowest bit of `below`, over the denominator.
+  shift = 1075 - Int(below.bits() >> 52)
+  target = i128(fraction.numerator) << shift
+  distances =
+    [below, float, above].map(x => { (i128(x.ldexp(shift)) * fraction.denominator - target).abs() })
+
+  distances[1] <= min(distances[0], distances[2])
+}
+
+fn expect_right_floats(fraction: Fraction) {
+  expect is_nearest(fraction.to_float(), fraction) and fraction.to_float() < 1.0
+
+  // The F32 is the highest multiple of 2^-24 that isn't above the fraction.
+  steps = F64(fraction.to_f32()).ldexp(24)
+  expect steps == steps.floor()
+  excess = (i128(fraction.numerator) << 24) - i128(steps) * fraction.denominator
+  expect 0 <= excess < fraction.denominator
+}
+
+test "the check for the nearest F64 refuses both of its neighbors" {
+  // The floats below 1/2 are closer together than those above it.
+  fraction = Fraction { numerator: each(1, 15, 29), denominator: 30 }
+  nearest = F64(fraction.numerator) / 30.0
+  expect is_nearest(nearest, fraction)
+  expect not is_nearest(nearest.nextafter(each(0.0, 1.0)), fraction)
+}
+
+test "any fraction's F64 is the nearest, and its F32 is rounded down" (fraction: Fraction) {
+  expect_right_floats(fraction)
+}
+
+// Generated fractions are mostly small, and a sampler's have denominators of up to 53 bits.
+test "so are the floats on each of the first 1,100 axes" (seed: u64) {
+  var rng = random.new(seed)
+  for base in bases {
+    var denominator = base
+    while denominator <= largest_denominator / base { denominator *= base }
+    ends = [0, 1, denominator / 2, denominator - 1]
+    for numerator in [ends[rng.below(4)], rng.below(denominator)] {
+      expect_right_floats(Fraction { numerator, denominator })
+    }
+  }
+}
+
+test "so are the floats of the highest fractions, which come closest to rounding up to 1" {
+  for denominator in largest_denominator - 2000..=largest_denominator {
+    expect_right_floats(just_under_one(denominator))
+  }
 }
