@@ -1,5 +1,7 @@
 // A coordinate's exact value.
 
+part proofs/fraction
+
 // An F64 holds every integer up to this one exactly.
 pub const largest_denominator = 1 << 53
 
@@ -19,6 +21,7 @@ pub fn Fraction.part(self, parts: Int) -> Int {
 
   claim result == @numerator * parts / @denominator
   claim 0 <= result < parts
+  claim never panics
 
   Int(i128(@numerator) * parts / @denominator)
 }
@@ -26,18 +29,22 @@ pub fn Fraction.part(self, parts: Int) -> Int {
 // Returns the nearest F64, which is always less than 1. It may be just across a boundary from the
 // fraction itself, so use `part` to find a cell.
 pub fn Fraction.to_float(self) -> F64 {
-  claim 0.0 <= result <= 1.0
+  claim 0.0 <= result < 1.0
 
-  // The fraction is at most 1 - 2^-53, which is itself an F64, so it can't round up to 1. The
-  // prover allows for a little more rounding than that.
-  tested claim result < 1.0
+  // It's off by no more than one rounding, which is 2^-53 or 1.1102e-16 of its value. `mul_add`
+  // doesn't round the product, so it finds that error.
+  claim result.mul_add(F64(@denominator), -F64(@numerator)).abs() <= F64(@numerator) * 1.111e-16
+  claim never panics
 
+  proof highest_stays_below_one(@denominator)
   F64(@numerator) / F64(@denominator)
 }
 
 // Rounds down to a multiple of 2^-24. The nearest F32 could be 1, and this never is.
 pub fn Fraction.to_f32(self) -> F32 {
   claim 0.0 <= result < 1.0
+  claim (F64(result) - F64(@numerator) / F64(@denominator)).abs() <= 2e-7
+  claim never panics
 
   F32(@part(1 << 24)) / 16_777_216.0
 }

@@ -84,6 +84,7 @@ pub fn Sampler.coordinate(self, index: Index, dimension: Size) -> F64 {
   require dimension < @dimensions()
 
   claim result == @exact_coordinate(index, dimension).to_float()
+  claim 0.0 <= result < 1.0
   claim Permutation.apply.calls.size <= @digits(dimension)
   claim never panics
   claim never allocates
@@ -107,6 +108,7 @@ pub fn Sampler.exact_point(self, index: Index) -> List<Fraction> {
 pub fn Sampler.point(self, index: Index) -> List<F64> {
   claim result.size == @dimensions()
   claim every dimension, x in result { x == @coordinate(index, dimension) }
+  claim every x in result { 0.0 <= x < 1.0 }
   claim if succeeds {
     Permutation.apply.calls.size <= @axes.sum(axis => axis.digits())
   }
