@@ -57,7 +57,7 @@ pub fn Axis.coordinate(self, index: Int) -> Fraction {
   require index >= 0
 
   claim result.numerator == @numerator(index) and result.denominator == @denominator
-  claim Permutation.apply.calls.size <= @digits()
+  claim Permutation.apply.calls.size <= @digits() and Divisor.quotient.calls.size <= @digits()
   claim never panics
 
   proof mirrored_fits(self, index, @places.size)
@@ -72,6 +72,7 @@ pub fn Axis.progress_at(self, index: Int) -> Progress {
   require index >= 0
 
   claim @is_progress_at(result, index)
+  claim Permutation.apply.calls.size <= @digits() and Divisor.quotient.calls.size <= @digits()
 
   higher = @divisor.quotient(index)
   Progress {
@@ -85,6 +86,7 @@ pub fn Axis.step(self, previous: Progress, index: Int) -> Progress {
   require index >= 1
 
   claim if @is_progress_at(previous, index - 1) { @is_progress_at(result, index) }
+  claim Permutation.apply.calls.size <= @digits() and Divisor.quotient.calls.size <= @digits()
 
   if previous.lowest_digit == @base - 1 { return @progress_at(index) }
   Progress { ..previous, lowest_digit: previous.lowest_digit + 1 }
@@ -107,7 +109,7 @@ fn Axis.mirror(self, number: Int, count: Size) -> Int {
   require number >= 0, count <= @places.size
 
   claim result == @mirrored(number, count)
-  claim Permutation.apply.calls.size <= count
+  claim Permutation.apply.calls.size <= count and Divisor.quotient.calls.size <= count
   claim never panics
 
   proof mirrored_fits(self, number, count)

@@ -12,6 +12,7 @@ pub module
 part blocks, proofs/blocks
 
 import ./axis { Axis, Progress, part_is_on_axis, parts_repeat_slowly }
+import ./divisor { Divisor }
 import ./fraction
 import ./permutation { Permutation }
 import ./primes
@@ -71,8 +72,8 @@ pub fn Sampler.exact_coordinate(self, index: Index, dimension: Size) -> Fraction
 
   claim @is_coordinate(result, index, dimension)
 
-  // However large the index is, there's at most one lookup for each digit.
-  claim Permutation.apply.calls.size <= @digits(dimension)
+  claim costs_at_most(@digits(dimension))
+  claim terminates
   claim never panics
   claim never allocates
 
@@ -85,7 +86,8 @@ pub fn Sampler.coordinate(self, index: Index, dimension: Size) -> F64 {
 
   claim result == @exact_coordinate(index, dimension).to_float()
   claim 0.0 <= result < 1.0
-  claim Permutation.apply.calls.size <= @digits(dimension)
+  claim costs_at_most(@digits(dimension))
+  claim terminates
   claim never panics
   claim never allocates
 
@@ -95,10 +97,8 @@ pub fn Sampler.coordinate(self, index: Index, dimension: Size) -> F64 {
 // Returns all of a point's coordinates, as exact fractions.
 pub fn Sampler.exact_point(self, index: Index) -> List<Fraction> {
   claim @is_point(result, index)
-  claim if succeeds {
-    Permutation.apply.calls.size <= @axes.sum(axis => axis.digits())
-  }
-
+  claim if succeeds { costs_at_most(@all_digits()) }
+  claim terminates
   claim never panics
 
   @axes.map(axis => axis.coordinate(index))
@@ -109,10 +109,8 @@ pub fn Sampler.point(self, index: Index) -> List<F64> {
   claim result.size == @dimensions()
   claim every dimension, x in result { x == @coordinate(index, dimension) }
   claim every x in result { 0.0 <= x < 1.0 }
-  claim if succeeds {
-    Permutation.apply.calls.size <= @axes.sum(axis => axis.digits())
-  }
-
+  claim if succeeds { costs_at_most(@all_digits()) }
+  claim terminates
   claim never panics
 
   @axes.map(axis => axis.coordinate(index).to_float())
@@ -134,6 +132,8 @@ EndOfSequence is Shown {
 // Returns a cursor that's at the point with this index.
 pub fn Sampler.cursor(self, index: Index = 0) -> Cursor {
   claim result.index == index and identical(result.sampler, self)
+  claim if succeeds { costs_at_most(@all_digits()) }
+  claim terminates
 
   Cursor { sampler: self, index, progress: @axes.map(axis => axis.progress_at(index)) }
 }
@@ -143,12 +143,16 @@ pub fn Cursor.advance(edit self) fails EndOfSequence {
   claim fails == (old @index == Int.max_value())
   claim @index == old @index + if succeeds { 1 } else { 0 }
   claim identical(@sampler, old @sampler)
+  claim if succeeds { costs_at_most(@sampler.all_digits()) }
+  claim terminates
   claim never panics
   claim never allocates
 
   if @index == Int.max_value() { fail EndOfSequence {} }
   @index += 1
   for dimension, axis in @sampler.axes {
+    invariant costs_at_most(@sampler.axes[..dimension].sum(done => done.digits()))
+
     @progress[dimension] = axis.step(@progress[dimension], @index)
   }
 }
@@ -158,6 +162,8 @@ pub fn Cursor.exact_coordinate(self, dimension: Size) -> Fraction {
   require dimension < @sampler.dimensions()
 
   claim result == @sampler.exact_coordinate(@index, dimension)
+  claim costs_at_most(1)
+  claim terminates
   claim never allocates
 
   @sampler.axes[dimension].finish(@progress[dimension])
@@ -168,6 +174,9 @@ pub fn Cursor.coordinate(self, dimension: Size) -> F64 {
   require dimension < @sampler.dimensions()
 
   claim result == @sampler.coordinate(@index, dimension)
+  claim costs_at_most(1)
+  claim terminates
+  claim never allocates
 
   @exact_coordinate(dimension).to_float()
 }
@@ -175,6 +184,8 @@ pub fn Cursor.coordinate(self, dimension: Size) -> F64 {
 // Returns all of the current point's coordinates, as exact fractions.
 pub fn Cursor.exact_point(self) -> List<Fraction> {
   claim result == @sampler.exact_point(@index)
+  claim if succeeds { costs_at_most(@sampler.dimensions()) }
+  claim terminates
 
   List.filled_by(@sampler.dimensions(), dimension => @exact_coordinate(dimension))
 }
@@ -182,11 +193,22 @@ pub fn Cursor.exact_point(self) -> List<Fraction> {
 // Returns all of the current point's coordinates, as floats.
 pub fn Cursor.point(self) -> List<F64> {
   claim result == @sampler.point(@index)
+  claim if succeeds { costs_at_most(@sampler.dimensions()) }
+  claim terminates
 
   List.filled_by(@sampler.dimensions(), dimension => @coordinate(dimension))
 }
 
 // The claims are written in terms of these definitions, which are never compiled.
+
+// Whether a call has worked on no more than this many digits. Each takes a division to find, and a
+// lookup to permute.
+spec fn costs_at_most(digits: Int) -> Bool {
+  Divisor.quotient.calls.size <= digits and Permutation.apply.calls.size <= digits
+}
+
+// How many digits a whole point has.
+spec fn Sampler.all_digits(self) -> Int { @axes.sum(axis => axis.digits()) }
 
 // Whether a fraction is the index's digits in this dimension's base, permuted and mirrored.
 pub spec fn Sampler.is_coordinate(self, value: Fraction, index: Int, dimension: Int) -> Bool {

@@ -39,6 +39,10 @@ pub fn Permutation.apply(self, digit: Int) -> Int {
 
   claim result == @image(digit)
 
+  // The number of rounds doesn't grow with the base or the digit.
+  claim swap_or_not.calls.size <= 16
+  claim terminates
+
   match @order {
     :listed(images) => images[digit]
     :keyed(key) => keyed_image(digit, @base, key)
@@ -51,6 +55,7 @@ fn keyed_image(digit: Int, base: Int, key: u64) -> Int {
   require 0 <= digit < base
 
   claim result == after_rounds(digit, base, key, round_count)
+  claim swap_or_not.calls.size <= round_count
 
   // A digit could sit out every round, so this first step makes each image equally likely.
   var image = partner(digit, base, key)
