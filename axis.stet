@@ -34,11 +34,13 @@ pub fn Axis.draw<E>(base: Int, next_random: fn() -> u64 fails E) -> Axis fails E
   require 2 <= base <= largest_denominator
 
   claim if succeeds { result.base == base }
+  claim never panics
 
   var places = List<Place>(), weight = 1, sum_for_zeros = 0
   while weight <= largest_denominator / base {
     invariant 1 <= weight <= largest_denominator and weight == base.power(places.size)
     invariant are_places(places, base) and sum_for_zeros == zeros_below(places, places.size)
+    invariant 0 <= sum_for_zeros < weight
 
     permutation = Permutation.draw(base, next_random)
     sum_for_zeros += permutation.apply(0) * weight
@@ -94,9 +96,20 @@ pub fn Axis.step(self, previous: Progress, index: Int) -> Progress {
 
 // Returns the coordinate for the index that `progress` is at.
 pub fn Axis.finish(self, progress: Progress) -> Fraction {
+  proved require any index: Int { @is_progress_at(progress, index) }
+
   claim result.denominator == @denominator
   claim every index: Int {
     if @is_progress_at(progress, index) { result.numerator == @numerator(index) }
+  }
+
+  claim never panics
+
+  prove every index: Int {
+    @mirrored(index / @base, @places.size - 1) < @base.power(@places.size - 1)
+      and @mirrored(index / @base, @places.size - 1) >= 0
+  } by {
+    mirrored_fits(self, index / @base, @places.size - 1)
   }
 
   highest = @places[@places.size - 1]

@@ -22,6 +22,19 @@ pub fn Sampler.block_size(self, levels: [Size]) -> Int fails GridError {
 
   claim succeeds == (@is_grid(levels) and @cell_count(levels, levels.size) <= Int.max_value())
   claim if succeeds { result == @cell_count(levels, levels.size) }
+  claim if fails :too_fine(dimension) {
+    dimension < levels.size
+      and levels[dimension] > @digits(dimension)
+      and @is_grid(levels[..dimension])
+      and @cell_count(levels, dimension) <= Int.max_value()
+  }
+
+  claim if fails :too_many_cells {
+    any count in 1..=levels.size {
+      @is_grid(levels[..count]) and @cell_count(levels, count) > Int.max_value()
+    }
+  }
+
   claim never panics
 
   var cells = 1

@@ -12,10 +12,11 @@ pub fn Divisor.new(value: Int) -> Divisor {
   require value >= 2
 
   claim result.value == value
+  claim never panics
 
   // This is the shift for which 2^shift < value <= 2^(shift + 1).
   shift = (value - 1).bit_width() - 1
-  multiplier = ((i128(1) << (64 + shift)) + value - 1) / value
+  multiplier = (i128(1 << shift) * (1 << 64) + value - 1) / value
   Divisor { value, multiplier: u64(multiplier), shift }
 }
 

@@ -134,6 +134,7 @@ pub fn Sampler.cursor(self, index: Index = 0) -> Cursor {
   claim result.index == index and identical(result.sampler, self)
   claim if succeeds { costs_at_most(@all_digits()) }
   claim terminates
+  claim never panics
 
   Cursor { sampler: self, index, progress: @axes.map(axis => axis.progress_at(index)) }
 }
@@ -164,6 +165,7 @@ pub fn Cursor.exact_coordinate(self, dimension: Size) -> Fraction {
   claim result == @sampler.exact_coordinate(@index, dimension)
   claim costs_at_most(1)
   claim terminates
+  claim never panics
   claim never allocates
 
   @sampler.axes[dimension].finish(@progress[dimension])
@@ -176,6 +178,7 @@ pub fn Cursor.coordinate(self, dimension: Size) -> F64 {
   claim result == @sampler.coordinate(@index, dimension)
   claim costs_at_most(1)
   claim terminates
+  claim never panics
   claim never allocates
 
   @exact_coordinate(dimension).to_float()
@@ -186,6 +189,7 @@ pub fn Cursor.exact_point(self) -> List<Fraction> {
   claim result == @sampler.exact_point(@index)
   claim if succeeds { costs_at_most(@sampler.dimensions()) }
   claim terminates
+  claim never panics
 
   List.filled_by(@sampler.dimensions(), dimension => @exact_coordinate(dimension))
 }
@@ -195,6 +199,7 @@ pub fn Cursor.point(self) -> List<F64> {
   claim result == @sampler.point(@index)
   claim if succeeds { costs_at_most(@sampler.dimensions()) }
   claim terminates
+  claim never panics
 
   List.filled_by(@sampler.dimensions(), dimension => @coordinate(dimension))
 }

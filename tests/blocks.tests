@@ -1,6 +1,6 @@
 // Checks, as a user of the package would, that a block of samples has one point in each cell.
 
-import halton { Index, Sampler }
+import halton { GridError, Index, Sampler }
 import random
 
 type Level = Size where it <= 2
@@ -69,3 +69,12 @@ test "one cut of each of 16 dimensions is too many cells to count" {
   expect sampler.block_size(List.filled(15, Size(1))) == 614_889_782_588_491_410
   expect sampler.block_size(List.filled(16, Size(1))) fails :too_many_cells
 }
+
+test "of two problems, the one in the earlier dimension is reported" {
+  expect seeded(3, 1).block_size([54, 33, 22]) fails :too_fine(0)
+  expect seeded(3, 1).block_size([53, 33, 23]) fails :too_many_cells
+  expect seeded(3, 1).block_size([53, 34, 22]) fails :too_fine(1)
+}
+
+expect "{GridError.too_fine(2)}" == "the grid cuts dimension 2 more finely than its digits do"
+expect "{GridError.too_many_cells}" == "the grid has more cells than an Int can count"
