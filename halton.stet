@@ -204,6 +204,19 @@ pub fn Cursor.point(self) -> List<F64> {
   List.filled_by(@sampler.dimensions(), dimension => @coordinate(dimension))
 }
 
+// The bases that a caller is told of are the first primes, and are the ones that the points use.
+pub proof fn bases_are_what_callers_see(sampler: Sampler, index: Index) {
+  spec count = sampler.dimensions()
+  claim primes.are_first_primes(range_list(0, count).map(dimension => sampler.base(dimension)))
+  claim every dimension in 0..count {
+    sampler.exact_coordinate(index, dimension).denominator
+      == sampler.base(dimension).power(sampler.digits(dimension))
+  }
+
+  prove range_list(0, count).map(dimension => sampler.base(dimension))
+    == sampler.axes.map(axis => axis.base)
+}
+
 // The claims are written in terms of these definitions, which are never compiled.
 
 // Whether a call has worked on no more than this many digits. Each takes a division to find, and a

@@ -35,7 +35,20 @@ fn check_large_grid() {
   if is_filled.has(false) { panic("a cell has no point") }
 }
 
+// Without scrambling, an index of one digit gives that digit over the base.
+fn check_unscrambled_dimensions() {
+  sampler = Sampler.new(1028, () => u64.max_value())
+  for dimension in 0..sampler.dimensions() {
+    base = sampler.base(dimension)
+    for digit in 0..base {
+      value = sampler.exact_coordinate(digit, dimension)
+      if value.numerator != digit * (value.denominator / base) { panic("a digit has moved") }
+    }
+  }
+}
+
 fn main() {
+  check_unscrambled_dimensions()
   check_many_dimensions()
   check_large_grid()
 }

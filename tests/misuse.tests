@@ -1,0 +1,38 @@
+// A caller's bug has to panic. If it gave a point, nobody would notice.
+
+import halton { Fraction, Sampler }
+import sim
+import tasks
+
+type Mistake =
+  | negative_index
+  | negative_start
+  | missing_dimension
+  | missing_cursor_dimension
+  | too_many_levels
+  | no_parts
+  | whole_fraction
+
+// An `excess` of 0 is just within the limit, and 1 is just past it.
+fn go_near_limit(mistake: Mistake, excess: Int) {
+  sampler = Sampler.new(2, () => 0)
+  match mistake {
+    :negative_index => _ = sampler.point(-excess)
+    :negative_start => _ = sampler.cursor(-excess)
+    :missing_dimension => _ = sampler.coordinate(0, 1 + excess)
+    :missing_cursor_dimension => _ = sampler.cursor().coordinate(1 + excess)
+    :too_many_levels => _ = sampler.block_size(List.filled(2 + excess, Size(0)))
+    :no_parts => _ = sampler.exact_coordinate(0, 0).part(1 - excess)
+    :whole_fraction => _ = Fraction { numerator: 2 + excess, denominator: 3 }
+  }
+}
+
+test "a call at a limit works, and one past it panics" {
+  mistake = each(Mistake.all)
+  go_near_limit(mistake, 0)
+  sim.allow_panics(1)
+  expect tasks.isolated(() => go_near_limit(mistake, 1)) fails tasks.StopReport {
+    reason: :panic,
+    ..,
+  }
+}
