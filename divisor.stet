@@ -40,10 +40,14 @@ proof fn rounding_is_harmless(number: Int, value: Int, multiplier: Int, scale: I
   whole = (1 << 64) * scale
   excess = multiplier * value - whole
   quotient = number / value
+
+  // What the rounding adds to the product is less than `whole`.
   product_grows(number, excess, (1 << 63) - 1, 2 * scale)
 
   // The number is between two multiples of the value, and stays there when all three are scaled.
   mul_monotonic(quotient * value, number, whole)
+
+  // That leaves room above it for what the rounding adds.
   mul_monotonic(number + 1, (quotient + 1) * value, whole)
 
   // So the product is in the same multiple of `whole` as the exact one would be.
