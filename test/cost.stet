@@ -5,9 +5,10 @@ import halton { Sampler }
 import random
 import unix { Process }
 
-// The times that are compared differ by up to 3 times. A cost that grew with the index, the base or
-// the number of dimensions would make that 30 or more.
-const allowed_ratio = 10
+// The times that are compared differ by up to 5 times, since a large sampler doesn't fit in the
+// cache. A cost that grew with the index, the base or the number of dimensions would make that 30
+// or more.
+const allowed_ratio = 15
 const coordinates_per_try = 64_000
 const try_count = 9
 
@@ -20,7 +21,7 @@ fn time_once(sampler: Sampler, way: Way, start: Int) -> Int {
   began = Process.read_clock(:thread)
   for index in start..start + coordinates_per_try / sampler.dimensions() {
     match way {
-      :coordinate => for offset in 0..=last { sum += sampler.coordinate(index + offset, last) }
+      :coordinate => for dimension in 0..=last { sum += sampler.coordinate(index, dimension) }
       :exact_point => sum += sampler.exact_point(index)[last].to_float()
       :point => sum += sampler.point(index)[last]
       :new_cursor => sum += sampler.cursor(index).coordinate(last)
