@@ -34,6 +34,8 @@ pub type Sampler { axes: List<Axis> }
 pub fn Sampler.new<E>(dimensions: Size, next_random: fn() -> u64 fails E) -> Sampler fails E
     uses nothing {
   claim if succeeds { result.dimensions() == dimensions }
+  claim terminates
+  claim never panics except [primes.run_out_of_primes]
 
   bases = primes.first(dimensions)
   var axes = List<Axis>()

@@ -2,20 +2,35 @@
 
 part proofs/primes
 
+import ./fraction { largest_denominator }
+
 // Returns the first `count` primes, in order.
 pub fn first(count: Size) -> List<Int> {
   claim result.size == count and are_first_primes(result)
+  claim every prime in result { prime <= largest_denominator }
+  claim terminates
+  claim never panics except [run_out_of_primes]
 
   var primes = List<Int>(), candidate = 2
   while primes.size < count {
     // This is what `is_next_prime` relies on.
     invariant primes.size <= count and candidate >= 2 and are_primes_below(primes, candidate)
+    invariant candidate <= largest_denominator + 1
+    decreases largest_denominator + 1 - candidate
 
+    if candidate > largest_denominator { run_out_of_primes(primes, count) }
     if is_next_prime(candidate, primes) { primes.push(candidate) }
     candidate += 1
   }
 
   primes
+}
+
+// A base has to fit in a Fraction. More than 10^14 primes do, so memory would run out first.
+fn run_out_of_primes(found: [Int], wanted: Size) -> never {
+  proved require are_primes_below(found, (1 << 53) + 1) and found.size < wanted
+
+  panic("there are only {found.size} primes that fit in 53 bits, and {wanted} are needed")
 }
 
 // Tests a number by dividing it by the primes up to its square root. `smaller` has all the primes
@@ -26,7 +41,7 @@ fn is_next_prime(candidate: Int, smaller: [Int]) -> Bool {
 
   proof least_factor_is_prime(candidate)
   for prime in smaller {
-    if prime * prime > candidate { return true }
+    if i128(prime) * prime > candidate { return true }
     if candidate % prime == 0 { return false }
   }
 
