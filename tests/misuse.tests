@@ -7,11 +7,16 @@ import tasks
 type Mistake =
   | negative_index
   | negative_start
+  | negative_dimension_count
+  | negative_dimension
   | missing_dimension
   | missing_cursor_dimension
+  | negative_level
   | too_many_levels
   | no_parts
+  | negative_fraction
   | whole_fraction
+  | huge_denominator
 
 // An `excess` of 0 is just within the limit, and 1 is just past it.
 fn go_near_limit(mistake: Mistake, excess: Int) {
@@ -19,11 +24,16 @@ fn go_near_limit(mistake: Mistake, excess: Int) {
   match mistake {
     :negative_index => _ = sampler.point(-excess)
     :negative_start => _ = sampler.cursor(-excess)
+    :negative_dimension_count => _ = Sampler.new(-excess, () => 0)
+    :negative_dimension => _ = sampler.coordinate(0, -excess)
     :missing_dimension => _ = sampler.coordinate(0, 1 + excess)
     :missing_cursor_dimension => _ = sampler.cursor().coordinate(1 + excess)
+    :negative_level => _ = sampler.block_size([-excess])
     :too_many_levels => _ = sampler.block_size(List.filled(2 + excess, Size(0)))
     :no_parts => _ = sampler.exact_coordinate(0, 0).part(1 - excess)
+    :negative_fraction => _ = Fraction { numerator: -excess, denominator: 3 }
     :whole_fraction => _ = Fraction { numerator: 2 + excess, denominator: 3 }
+    :huge_denominator => _ = Fraction { numerator: 0, denominator: (1 << 53) + excess }
   }
 }
 
