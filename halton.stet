@@ -27,7 +27,8 @@ pub type Sampler { axes: List<Axis> }
   claim primes.are_first_primes(@axes.map(axis => axis.base))
 
 // Draws a sampler's permutations. `next_random` should return 64 random bits each time, and isn't
-// used again after this call. If it fails, so does this.
+// used again after this call. If it fails, so does this. The tables are drawn from the highest
+// bits, so a narrower source, such as one of u32s, gives the same tables whatever its seed.
 //
 // The dimensions are drawn in order, so asking for more of them doesn't change the earlier ones.
 // It uses no port, so nothing but `next_random` can decide the points.
