@@ -15,7 +15,6 @@ pub fn first(count: Size) -> List<Int> {
   while primes.size < count {
     // This is what `is_next_prime` relies on.
     invariant primes.size <= count and candidate >= 2 and are_primes_below(primes, candidate)
-    invariant candidate <= largest_denominator + 1
     decreases largest_denominator + 1 - candidate
 
     if candidate > largest_denominator { run_out_of_primes(primes, count) }
