@@ -1,7 +1,6 @@
 # Notes
 
 ## Open questions about the spec
-- **Should a source of fewer than 64 random bits work?** The spec only says "random numbers". A `u32` source compiles, and silently gives every seed the same points in the first 1,028 dimensions. Mixing each number's bits first would mend that, but would move the points of every saved seed (rule 5), so the README only warns of it. A second constructor could take narrow sources without moving any.
 - **One permutation for a dimension, or one for each of its digits?** The spec only says "permuting the digits". Each digit position gets its own, since base 2 would otherwise have just two scramblings, and a point wouldn't be equally likely to fall anywhere.
 - **Is there a most dimensions?** The spec says "any number", so there's no limit but memory. Shuffled tables grow with the square of the number of dimensions, so large bases use a permutation that's computed from a random key. Finding the primes takes longer than in proportion, so a count from untrusted input needs a limit of the caller's own.
 

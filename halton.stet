@@ -16,6 +16,7 @@ import ./divisor { Divisor }
 import ./fraction
 import ./permutation { Permutation }
 import ./primes
+import ./source { Unsigned }
 
 pub type Fraction = fraction.Fraction
 
@@ -26,14 +27,13 @@ pub type Index = Int where it >= 0
 pub type Sampler { axes: List<Axis> }
   claim primes.are_first_primes(@axes.map(axis => axis.base))
 
-// Draws a sampler's permutations. `next_random` should return 64 random bits each time, and isn't
-// used again after this call. If it fails, so does this. The tables are drawn from the highest
-// bits, so a narrower source, such as one of u32s, gives the same tables whatever its seed.
+// Draws a sampler's permutations. `next_random` returns a u8, u16, u32 or u64, all of whose bits
+// should be random, and isn't used again after this call. If it fails, so does this.
 //
 // The dimensions are drawn in order, so asking for more of them doesn't change the earlier ones.
 // It uses no port, so nothing but `next_random` can decide the points.
-pub fn Sampler.new<E>(dimensions: Size, next_random: fn() -> u64 fails E) -> Sampler fails E
-    uses nothing {
+pub fn Sampler.new<N: Unsigned, E>(dimensions: Size, next_random: fn() -> N fails E) -> Sampler
+    fails E uses nothing {
   claim if succeeds { result.dimensions() == dimensions }
   claim terminates
   claim never panics except [primes.run_out_of_primes]
@@ -43,7 +43,7 @@ pub fn Sampler.new<E>(dimensions: Size, next_random: fn() -> u64 fails E) -> Sam
   for at, base in bases {
     invariant axes.map(axis => axis.base) == bases[..at]
 
-    axes.push(Axis.draw(base, next_random))
+    axes.push(Axis.draw(base, () => source.next_word(N.width, next_random)))
   }
 
   Sampler { axes }

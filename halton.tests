@@ -56,7 +56,7 @@ fn draw_with_failure(dimensions: Size, position: Int) -> Sampler {
   Sampler.new(dimensions, () => {
     count += 1
     if count == position { fail FailedDraw { position } }
-    0
+    u64(0)
   })
 }
 

@@ -20,11 +20,11 @@ type Mistake =
 
 // An `excess` of 0 is just within the limit, and 1 is just past it.
 fn go_near_limit(mistake: Mistake, excess: Int) {
-  sampler = Sampler.new(2, () => 0)
+  sampler = Sampler.new(2, () => u64(0))
   match mistake {
     :negative_index => _ = sampler.point(-excess)
     :negative_start => _ = sampler.cursor(-excess)
-    :negative_dimension_count => _ = Sampler.new(-excess, () => 0)
+    :negative_dimension_count => _ = Sampler.new(-excess, () => u64(0))
     :negative_dimension => _ = sampler.coordinate(0, -excess)
     :missing_dimension => _ = sampler.coordinate(0, 1 + excess)
     :missing_cursor_dimension => _ = sampler.cursor().coordinate(1 + excess)

@@ -35,7 +35,7 @@ test "a sampler takes as many random numbers as it always has, and no more once 
   var count = 0
   sampler = Sampler.new(3, () => {
     count += 1
-    0
+    u64(0)
   })
 
   expect count == 207
