@@ -18,6 +18,8 @@ import ./permutation { Permutation }
 import ./primes
 import ./source { Unsigned }
 
+pub type BitCount = source.BitCount
+
 pub type Fraction = fraction.Fraction
 
 // A point's position in the sequence.
@@ -27,13 +29,22 @@ pub type Index = Int where it >= 0
 pub type Sampler { axes: List<Axis> }
   claim primes.are_first_primes(@axes.map(axis => axis.base))
 
-// Draws a sampler's permutations. `next_random` returns a u8, u16, u32 or u64, all of whose bits
-// should be random, and isn't used again after this call. If it fails, so does this.
+// Draws a sampler's permutations. `next_random` returns a u8, u16, u32 or u64, and isn't used again
+// after this call. If it fails, so does this.
+//
+// `random_bits` says how many of each number's lowest bits are random, and the others are ignored.
+// Without it, all of the type's bits have to be random. Values can't show that they aren't, so give
+// it if a u64 holds fewer than 64, or different seeds may give the same points.
 //
 // The dimensions are drawn in order, so asking for more of them doesn't change the earlier ones.
 // It uses no port, so nothing but `next_random` can decide the points.
-pub fn Sampler.new<N: Unsigned, E>(dimensions: Size, next_random: fn() -> N fails E) -> Sampler
-    fails E uses nothing {
+pub fn Sampler.new<N: Unsigned, E>(
+  dimensions: Size,
+  next_random: fn() -> N fails E,
+  random_bits: BitCount? = none,
+) -> Sampler fails E uses nothing {
+  require (random_bits else N.width) <= N.width
+
   claim if succeeds { result.dimensions() == dimensions }
   claim terminates
   claim never panics except [primes.run_out_of_primes]
@@ -43,7 +54,7 @@ pub fn Sampler.new<N: Unsigned, E>(dimensions: Size, next_random: fn() -> N fail
   for at, base in bases {
     invariant axes.map(axis => axis.base) == bases[..at]
 
-    axes.push(Axis.draw(base, () => source.next_word(N.width, next_random)))
+    axes.push(Axis.draw(base, () => source.next_word(random_bits else N.width, next_random)))
   }
 
   Sampler { axes }

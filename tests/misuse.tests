@@ -8,6 +8,11 @@ type Mistake =
   | negative_index
   | negative_start
   | negative_dimension_count
+  | no_random_bits
+  | too_many_random_bits
+  | more_bits_than_u8
+  | more_bits_than_u16
+  | more_bits_than_u32
   | negative_dimension
   | missing_dimension
   | missing_cursor_dimension
@@ -25,6 +30,11 @@ fn go_near_limit(mistake: Mistake, excess: Int) {
     :negative_index => _ = sampler.point(-excess)
     :negative_start => _ = sampler.cursor(-excess)
     :negative_dimension_count => _ = Sampler.new(-excess, () => u64(0))
+    :no_random_bits => _ = Sampler.new(0, () => u64(0), random_bits: 1 - excess)
+    :too_many_random_bits => _ = Sampler.new(0, () => u64(0), random_bits: 64 + excess)
+    :more_bits_than_u8 => _ = Sampler.new(0, () => u8(0), random_bits: 8 + excess)
+    :more_bits_than_u16 => _ = Sampler.new(0, () => u16(0), random_bits: 16 + excess)
+    :more_bits_than_u32 => _ = Sampler.new(0, () => u32(0), random_bits: 32 + excess)
     :negative_dimension => _ = sampler.coordinate(0, -excess)
     :missing_dimension => _ = sampler.coordinate(0, 1 + excess)
     :missing_cursor_dimension => _ = sampler.cursor().coordinate(1 + excess)

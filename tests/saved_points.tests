@@ -11,14 +11,14 @@ fn numerators(sampler: Sampler, dimension: Size) -> List<Int> {
 
 test "a seed gives the floats that it always has" {
   var rng = random.new(2027)
-  expect Sampler.new(4, () => rng.next()).point(1_000_000)
+  expect Sampler.new(4, () => rng.next(), random_bits: each(none, 64)).point(1_000_000)
     == [0.8891328932656253, 0.5227652577098091, 0.11309319194294574, 0.8015005738610752]
 }
 
 test "a seed gives the exact points that it always has, on both sides of the last table" {
   set_time_limit(120s)
   var rng = random.new(2027)
-  sampler = Sampler.new(1030, () => rng.next())
+  sampler = Sampler.new(1030, () => rng.next(), random_bits: each(none, 64))
   expect numerators(sampler, 0) == [7946826913936770, 8008597133587842, 1060372340804221]
   expect numerators(sampler, 1) == [1137956280659141, 2906083729699835, 2180364214928525]
   expect numerators(sampler, 2) == [269764575822224, 269635181290974, 485971032136083]
