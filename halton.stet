@@ -19,7 +19,6 @@ import ./primes
 import ./source { Unsigned }
 
 pub type BitCount = source.BitCount
-
 pub type Fraction = fraction.Fraction
 
 // A point's position in the sequence.
