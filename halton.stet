@@ -11,7 +11,8 @@ pub module
 
 part blocks, proofs/blocks
 
-import ./axis { Axis, Progress, part_is_on_axis, parts_repeat_slowly }
+import cost
+import ./axis { Axis, Progress, part_is_on_axis, parts_repeat_slowly, steps_per_digit }
 import ./divisor { Divisor }
 import ./fraction
 import ./permutation { Permutation }
@@ -85,7 +86,7 @@ pub fn Sampler.exact_coordinate(self, index: Index, dimension: Size) -> Fraction
 
   claim @is_coordinate(result, index, dimension)
 
-  claim costs_at_most(@digits(dimension))
+  claim costs_at_most(cost.steps(), @digits(dimension))
   claim terminates
   claim never panics
   claim never allocates
@@ -99,7 +100,7 @@ pub fn Sampler.coordinate(self, index: Index, dimension: Size) -> F64 {
 
   claim result == @exact_coordinate(index, dimension).to_float()
   claim 0.0 <= result < 1.0
-  claim costs_at_most(@digits(dimension))
+  claim costs_at_most(cost.steps(), @digits(dimension))
   claim terminates
   claim never panics
   claim never allocates
@@ -110,7 +111,7 @@ pub fn Sampler.coordinate(self, index: Index, dimension: Size) -> F64 {
 // Returns all of a point's coordinates, as exact fractions.
 pub fn Sampler.exact_point(self, index: Index) -> List<Fraction> {
   claim @is_point(result, index)
-  claim if succeeds { costs_at_most(@all_digits()) }
+  claim if succeeds { costs_at_most(cost.steps(), @all_digits()) }
   claim terminates
   claim never panics
 
@@ -122,7 +123,7 @@ pub fn Sampler.point(self, index: Index) -> List<F64> {
   claim result.size == @dimensions()
   claim every dimension, x in result { x == @coordinate(index, dimension) }
   claim every x in result { 0.0 <= x < 1.0 }
-  claim if succeeds { costs_at_most(@all_digits()) }
+  claim if succeeds { costs_at_most(cost.steps(), @all_digits()) }
   claim terminates
   claim never panics
 
@@ -145,7 +146,7 @@ EndOfSequence is Shown {
 // Returns a cursor that's at the point with this index.
 pub fn Sampler.cursor(self, index: Index = 0) -> Cursor {
   claim result.index == index and identical(result.sampler, self)
-  claim if succeeds { costs_at_most(@all_digits()) }
+  claim if succeeds { costs_at_most(cost.steps(), @all_digits()) }
   claim terminates
   claim never panics
 
@@ -157,7 +158,7 @@ pub fn Cursor.advance(edit self) fails EndOfSequence {
   claim fails == (old @index == Int.max_value())
   claim @index == old @index + if succeeds { 1 } else { 0 }
   claim identical(@sampler, old @sampler)
-  claim if succeeds { costs_at_most(@sampler.all_digits()) }
+  claim if succeeds { costs_at_most(cost.steps(), @sampler.all_digits()) }
   claim terminates
   claim never panics
   claim never allocates
@@ -165,7 +166,7 @@ pub fn Cursor.advance(edit self) fails EndOfSequence {
   if @index == Int.max_value() { fail EndOfSequence {} }
   @index += 1
   for dimension, axis in @sampler.axes {
-    invariant costs_at_most(@sampler.axes[..dimension].sum(done => done.digits()))
+    invariant costs_at_most(cost.steps(), @sampler.axes[..dimension].sum(done => done.digits()))
 
     @progress[dimension] = axis.step(@progress[dimension], @index)
   }
@@ -176,7 +177,7 @@ pub fn Cursor.exact_coordinate(self, dimension: Size) -> Fraction {
   require dimension < @sampler.dimensions()
 
   claim result == @sampler.exact_coordinate(@index, dimension)
-  claim costs_at_most(1)
+  claim costs_at_most(cost.steps(), 1)
   claim terminates
   claim never panics
   claim never allocates
@@ -189,7 +190,7 @@ pub fn Cursor.coordinate(self, dimension: Size) -> F64 {
   require dimension < @sampler.dimensions()
 
   claim result == @sampler.coordinate(@index, dimension)
-  claim costs_at_most(1)
+  claim costs_at_most(cost.steps(), 1)
   claim terminates
   claim never panics
   claim never allocates
@@ -200,7 +201,7 @@ pub fn Cursor.coordinate(self, dimension: Size) -> F64 {
 // Returns all of the current point's coordinates, as exact fractions.
 pub fn Cursor.exact_point(self) -> List<Fraction> {
   claim result == @sampler.exact_point(@index)
-  claim if succeeds { costs_at_most(@sampler.dimensions()) }
+  claim if succeeds { costs_at_most(cost.steps(), @sampler.dimensions()) }
   claim terminates
   claim never panics
 
@@ -210,7 +211,7 @@ pub fn Cursor.exact_point(self) -> List<Fraction> {
 // Returns all of the current point's coordinates, as floats.
 pub fn Cursor.point(self) -> List<F64> {
   claim result == @sampler.point(@index)
-  claim if succeeds { costs_at_most(@sampler.dimensions()) }
+  claim if succeeds { costs_at_most(cost.steps(), @sampler.dimensions()) }
   claim terminates
   claim never panics
 
@@ -233,9 +234,12 @@ pub proof fn bases_are_what_callers_see(sampler: Sampler, index: Index) {
 // The claims are written in terms of these definitions, which are never compiled.
 
 // Whether a call has worked on no more than this many digits. Each takes a division to find, and a
-// lookup to permute.
-spec fn costs_at_most(digits: Int) -> Bool {
-  Divisor.quotient.calls.size <= digits and Permutation.apply.calls.size <= digits
+// lookup to permute. `steps` is the call's `cost.steps()`, which counts every loop that it runs,
+// and so finds work that does neither. The extra step is for the loop over the dimensions.
+spec fn costs_at_most(steps: Int, digits: Int) -> Bool {
+  Divisor.quotient.calls.size <= digits
+    and Permutation.apply.calls.size <= digits
+    and steps <= (steps_per_digit + 1) * digits
 }
 
 // How many digits a whole point has.
