@@ -19,5 +19,6 @@ None.
 - A sampler may have no dimensions, and its points are then empty.
 - There's no limit on dimensions but memory, and no cost is set for making a sampler. So a number of dimensions from untrusted input needs a limit of the caller's own.
 - A source that always has all of its random bits set leaves the first 1,028 dimensions unscrambled.
+- Stepping is quicker than asking by index.
 - A cursor that can't advance stays where it was.
 - If a grid is both too fine and too large, `block_size` reports the problem that it meets first, in the order of the dimensions.

@@ -97,6 +97,11 @@ pub fn Axis.step(self, previous: Progress, index: Int) -> Progress {
   claim Permutation.apply.calls.size <= @digits() and Divisor.quotient.calls.size <= @digits()
   claim cost.steps() <= steps_per_digit * @digits()
 
+  // Only a carry changes the other digits, so no other step may work on them.
+  claim if @is_progress_at(previous, index - 1) and index % @base != 0 {
+    Permutation.apply.calls.size == 0 and Divisor.quotient.calls.size == 0 and cost.steps() == 0
+  }
+
   if previous.lowest_digit == @base - 1 { return @progress_at(index) }
   Progress { ..previous, lowest_digit: previous.lowest_digit + 1 }
 }

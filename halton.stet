@@ -159,6 +159,12 @@ pub fn Cursor.advance(edit self) fails EndOfSequence {
   claim @index == old @index + if succeeds { 1 } else { 0 }
   claim identical(@sampler, old @sampler)
   claim if succeeds { costs_at_most(cost.steps(), @sampler.all_digits()) }
+
+  // This is why stepping is quicker. A dimension that doesn't carry takes a single step.
+  claim if succeeds {
+    costs_at_most(cost.steps() - @sampler.dimensions(), carrying_digits(@sampler.axes, @index))
+  }
+
   claim terminates
   claim never panics
   claim never allocates
@@ -167,6 +173,10 @@ pub fn Cursor.advance(edit self) fails EndOfSequence {
   @index += 1
   for dimension, axis in @sampler.axes {
     invariant costs_at_most(cost.steps(), @sampler.axes[..dimension].sum(done => done.digits()))
+    invariant costs_at_most(
+      cost.steps() - dimension,
+      carrying_digits(@sampler.axes[..dimension], @index),
+    )
 
     @progress[dimension] = axis.step(@progress[dimension], @index)
   }
@@ -244,6 +254,12 @@ spec fn costs_at_most(steps: Int, digits: Int) -> Bool {
 
 // How many digits a whole point has.
 spec fn Sampler.all_digits(self) -> Int { @axes.sum(axis => axis.digits()) }
+
+// How many digits there are in the axes that carry on a step to this index. Each does that once in
+// `base` steps.
+spec fn carrying_digits(axes: [Axis], index: Int) -> Int {
+  axes.sum(axis => if index % axis.base == 0 { axis.digits() } else { 0 })
+}
 
 // Whether a fraction is the index's digits in this dimension's base, permuted and mirrored.
 pub spec fn Sampler.is_coordinate(self, value: Fraction, index: Int, dimension: Int) -> Bool {
