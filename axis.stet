@@ -2,13 +2,9 @@
 
 part proofs/axis
 
-import cost
 import ./divisor { Divisor }
 import ./fraction { Fraction, largest_denominator }
 import ./permutation { Permutation, keeps_digits_apart }
-
-// The most that a digit may cost, which is one iteration of a loop and its lookup's 16 rounds.
-pub const steps_per_digit = 17
 
 // One digit of a coordinate's numerator.
 type Place {
@@ -64,7 +60,6 @@ pub fn Axis.coordinate(self, index: Int) -> Fraction {
 
   claim result.numerator == @numerator(index) and result.denominator == @denominator
   claim Permutation.apply.calls.size <= @digits() and Divisor.quotient.calls.size <= @digits()
-  claim cost.steps() <= steps_per_digit * @digits()
   claim never panics
 
   proof mirrored_fits(self, index, @places.size)
@@ -80,7 +75,6 @@ pub fn Axis.progress_at(self, index: Int) -> Progress {
 
   claim @is_progress_at(result, index)
   claim Permutation.apply.calls.size <= @digits() and Divisor.quotient.calls.size <= @digits()
-  claim cost.steps() <= steps_per_digit * @digits()
 
   higher = @divisor.quotient(index)
   Progress {
@@ -95,11 +89,10 @@ pub fn Axis.step(self, previous: Progress, index: Int) -> Progress {
 
   claim if @is_progress_at(previous, index - 1) { @is_progress_at(result, index) }
   claim Permutation.apply.calls.size <= @digits() and Divisor.quotient.calls.size <= @digits()
-  claim cost.steps() <= steps_per_digit * @digits()
 
   // Only a carry changes the other digits, so no other step may work on them.
   claim if @is_progress_at(previous, index - 1) and index % @base != 0 {
-    Permutation.apply.calls.size == 0 and Divisor.quotient.calls.size == 0 and cost.steps() == 0
+    Permutation.apply.calls.size == 0 and Divisor.quotient.calls.size == 0
   }
 
   if previous.lowest_digit == @base - 1 { return @progress_at(index) }
@@ -135,7 +128,6 @@ fn Axis.mirror(self, number: Int, count: Size) -> Int {
 
   claim result == @mirrored(number, count)
   claim Permutation.apply.calls.size <= count and Divisor.quotient.calls.size <= count
-  claim cost.steps() <= steps_per_digit * count
   claim never panics
 
   proof mirrored_fits(self, number, count)

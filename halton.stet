@@ -11,8 +11,7 @@ pub module
 
 part blocks, proofs/blocks
 
-import cost
-import ./axis { Axis, Progress, part_is_on_axis, parts_repeat_slowly, steps_per_digit }
+import ./axis { Axis, Progress, part_is_on_axis, parts_repeat_slowly }
 import ./divisor { Divisor }
 import ./fraction
 import ./permutation { Permutation }
@@ -86,7 +85,7 @@ pub fn Sampler.exact_coordinate(self, index: Index, dimension: Size) -> Fraction
 
   claim @is_coordinate(result, index, dimension)
 
-  claim costs_at_most(cost.steps(), @digits(dimension))
+  claim costs_at_most(@digits(dimension))
   claim terminates
   claim never panics
   claim never allocates
@@ -100,7 +99,7 @@ pub fn Sampler.coordinate(self, index: Index, dimension: Size) -> F64 {
 
   claim result == @exact_coordinate(index, dimension).to_float()
   claim 0.0 <= result < 1.0
-  claim costs_at_most(cost.steps(), @digits(dimension))
+  claim costs_at_most(@digits(dimension))
   claim terminates
   claim never panics
   claim never allocates
@@ -111,7 +110,7 @@ pub fn Sampler.coordinate(self, index: Index, dimension: Size) -> F64 {
 // Returns all of a point's coordinates, as exact fractions.
 pub fn Sampler.exact_point(self, index: Index) -> List<Fraction> {
   claim @is_point(result, index)
-  claim if succeeds { costs_at_most(cost.steps(), @all_digits()) }
+  claim if succeeds { costs_at_most(@all_digits()) }
   claim terminates
   claim never panics
 
@@ -123,7 +122,7 @@ pub fn Sampler.point(self, index: Index) -> List<F64> {
   claim result.size == @dimensions()
   claim every dimension, x in result { x == @coordinate(index, dimension) }
   claim every x in result { 0.0 <= x < 1.0 }
-  claim if succeeds { costs_at_most(cost.steps(), @all_digits()) }
+  claim if succeeds { costs_at_most(@all_digits()) }
   claim terminates
   claim never panics
 
@@ -146,7 +145,7 @@ EndOfSequence is Shown {
 // Returns a cursor that's at the point with this index.
 pub fn Sampler.cursor(self, index: Index = 0) -> Cursor {
   claim result.index == index and identical(result.sampler, self)
-  claim if succeeds { costs_at_most(cost.steps(), @all_digits()) }
+  claim if succeeds { costs_at_most(@all_digits()) }
   claim terminates
   claim never panics
 
@@ -158,13 +157,10 @@ pub fn Cursor.advance(edit self) fails EndOfSequence {
   claim fails == (old @index == Int.max_value())
   claim @index == old @index + if succeeds { 1 } else { 0 }
   claim identical(@sampler, old @sampler)
-  claim if succeeds { costs_at_most(cost.steps(), @sampler.all_digits()) }
+  claim if succeeds { costs_at_most(@sampler.all_digits()) }
 
-  // This is why stepping is quicker. A dimension that doesn't carry takes a single step.
-  claim if succeeds {
-    costs_at_most(cost.steps() - @sampler.dimensions(), carrying_digits(@sampler.axes, @index))
-  }
-
+  // This is why stepping is quicker. A dimension that doesn't carry takes no division or lookup.
+  claim if succeeds { costs_at_most(carrying_digits(@sampler.axes, @index)) }
   claim terminates
   claim never panics
   claim never allocates
@@ -172,11 +168,8 @@ pub fn Cursor.advance(edit self) fails EndOfSequence {
   if @index == Int.max_value() { fail EndOfSequence {} }
   @index += 1
   for dimension, axis in @sampler.axes {
-    invariant costs_at_most(cost.steps(), @sampler.axes[..dimension].sum(done => done.digits()))
-    invariant costs_at_most(
-      cost.steps() - dimension,
-      carrying_digits(@sampler.axes[..dimension], @index),
-    )
+    invariant costs_at_most(@sampler.axes[..dimension].sum(done => done.digits()))
+    invariant costs_at_most(carrying_digits(@sampler.axes[..dimension], @index))
 
     @progress[dimension] = axis.step(@progress[dimension], @index)
   }
@@ -187,7 +180,7 @@ pub fn Cursor.exact_coordinate(self, dimension: Size) -> Fraction {
   require dimension < @sampler.dimensions()
 
   claim result == @sampler.exact_coordinate(@index, dimension)
-  claim costs_at_most(cost.steps(), 1)
+  claim costs_at_most(1)
   claim terminates
   claim never panics
   claim never allocates
@@ -200,7 +193,7 @@ pub fn Cursor.coordinate(self, dimension: Size) -> F64 {
   require dimension < @sampler.dimensions()
 
   claim result == @sampler.coordinate(@index, dimension)
-  claim costs_at_most(cost.steps(), 1)
+  claim costs_at_most(1)
   claim terminates
   claim never panics
   claim never allocates
@@ -211,7 +204,7 @@ pub fn Cursor.coordinate(self, dimension: Size) -> F64 {
 // Returns all of the current point's coordinates, as exact fractions.
 pub fn Cursor.exact_point(self) -> List<Fraction> {
   claim result == @sampler.exact_point(@index)
-  claim if succeeds { costs_at_most(cost.steps(), @sampler.dimensions()) }
+  claim if succeeds { costs_at_most(@sampler.dimensions()) }
   claim terminates
   claim never panics
 
@@ -221,7 +214,7 @@ pub fn Cursor.exact_point(self) -> List<Fraction> {
 // Returns all of the current point's coordinates, as floats.
 pub fn Cursor.point(self) -> List<F64> {
   claim result == @sampler.point(@index)
-  claim if succeeds { costs_at_most(cost.steps(), @sampler.dimensions()) }
+  claim if succeeds { costs_at_most(@sampler.dimensions()) }
   claim terminates
   claim never panics
 
@@ -244,12 +237,9 @@ pub proof fn bases_are_what_callers_see(sampler: Sampler, index: Index) {
 // The claims are written in terms of these definitions, which are never compiled.
 
 // Whether a call has worked on no more than this many digits. Each takes a division to find, and a
-// lookup to permute. `steps` is the call's `cost.steps()`, which counts every loop that it runs,
-// and so finds work that does neither. The extra step is for the loop over the dimensions.
-spec fn costs_at_most(steps: Int, digits: Int) -> Bool {
-  Divisor.quotient.calls.size <= digits
-    and Permutation.apply.calls.size <= digits
-    and steps <= (steps_per_digit + 1) * digits
+// lookup to permute. test/work.stet counts the work that does neither.
+spec fn costs_at_most(digits: Int) -> Bool {
+  Divisor.quotient.calls.size <= digits and Permutation.apply.calls.size <= digits
 }
 
 // How many digits a whole point has.

@@ -5,8 +5,6 @@
 
 part proofs/permutation
 
-import cost
-
 // A table is the quickest to read, but tables for n dimensions take memory in proportion to n
 // squared. Those up to this base cover 1,028 dimensions, in about 32 MB.
 const largest_table = 1 << 13
@@ -43,7 +41,6 @@ pub fn Permutation.apply(self, digit: Int) -> Int {
 
   // The number of rounds doesn't grow with the base or the digit.
   claim swap_or_not.calls.size <= 16
-  claim cost.steps() <= 16
   claim terminates
 
   match @order {
@@ -59,7 +56,6 @@ fn keyed_image(digit: Int, base: Int, key: u64) -> Int {
 
   claim result == after_rounds(digit, base, key, round_count)
   claim swap_or_not.calls.size <= round_count
-  claim cost.steps() <= round_count
 
   // A digit could sit out every round, so this first step makes each image equally likely.
   var image = partner(digit, base, key)

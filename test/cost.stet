@@ -1,5 +1,5 @@
-// The cost claims count steps, and don't say how long one takes. This times each way to get a
-// point, and checks that a coordinate takes about as long wherever it is.
+// The cost claims and test/work.stet count work, and don't say how long it takes. This times each
+// way to get a point, and checks that a coordinate takes about as long wherever it is.
 
 import halton { Sampler }
 import random
