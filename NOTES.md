@@ -12,6 +12,10 @@ None.
 6. A point costs me no more than dimensions times digits, however far along its index is.
 7. If I say truly how many random bits my numbers have, my points are scrambled as well as a 64-bit source would scramble them.
 8. A seed that I saved for a 64-bit source gives me the same points as before.
+9. A cell's samples are exactly the indexes whose exact points lie in it, each once and in order, whatever the scrambling.
+10. If I cut a cell further, by powers of the bases and within the digits, any run of as many of its samples as there are smaller cells puts one in each.
+11. A place within a cell is never below 0 and never reaches 1, even as a float.
+12. Once my grid is set up, each answer costs me no more than dimensions times digits, however many cells there are, however large the bases, and however far along the sample is.
 
 ## Other rules
 - If the source of random numbers fails, `Sampler.new` fails with the same failure.
@@ -19,6 +23,8 @@ None.
 - A sampler may have no dimensions, and its points are then empty.
 - There's no limit on dimensions but memory, and no cost is set for making a sampler. So a number of dimensions from untrusted input needs a limit of the caller's own.
 - A source that always has all of its random bits set leaves the first 1,028 dimensions unscrambled.
-- Stepping is quicker than asking by index.
+- Stepping through the whole sequence is quicker than asking by index. Stepping through a cell needn't be.
 - A cursor that can't advance stays where it was.
-- If a grid is both too fine and too large, `block_size` reports the problem that it meets first, in the order of the dimensions.
+- If a grid is both too fine and too large, the problem that's met first is reported, in the order of the dimensions. That goes for `block_size`, and for setting up a grid by levels or by sizes.
+- A caller's bug among a grid's levels or sizes panics, even if the grid would be refused too.
+- Setting up a grid may take about as long as making its sampler. A sampler takes no more time, memory or random numbers for the sake of grids.
