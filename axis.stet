@@ -1,6 +1,6 @@
 // One dimension of the sequence, which turns an index into a coordinate.
 
-part proofs/axis
+part cut, proofs/axis
 
 import ./divisor { Divisor }
 import ./fraction { Fraction, largest_denominator }

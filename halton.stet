@@ -9,9 +9,9 @@
 
 pub module
 
-part blocks, proofs/blocks
+part blocks, grid, proofs/blocks
 
-import ./axis { Axis, Progress, part_is_on_axis, parts_repeat_slowly }
+import ./axis { Axis, Cut, Progress, part_is_on_axis, parts_repeat_slowly }
 import ./divisor { Divisor }
 import ./fraction
 import ./permutation { Permutation }

@@ -22,10 +22,14 @@ type Mistake =
   | negative_fraction
   | whole_fraction
   | huge_denominator
+  | negative_grid_level
+  | too_many_grid_levels
+  | parts_of_missing_dimension
 
 // An `excess` of 0 is just within the limit, and 1 is just past it.
 fn go_near_limit(mistake: Mistake, excess: Int) {
   sampler = Sampler.new(2, () => u64(0))
+  grid = sampler.grid([2])
   match mistake {
     :negative_index => _ = sampler.point(-excess)
     :negative_start => _ = sampler.cursor(-excess)
@@ -44,6 +48,9 @@ fn go_near_limit(mistake: Mistake, excess: Int) {
     :negative_fraction => _ = Fraction { numerator: -excess, denominator: 3 }
     :whole_fraction => _ = Fraction { numerator: 2 + excess, denominator: 3 }
     :huge_denominator => _ = Fraction { numerator: 0, denominator: (1 << 53) + excess }
+    :negative_grid_level => _ = sampler.grid([-excess])
+    :too_many_grid_levels => _ = sampler.grid(List.filled(2 + excess, Size(0)))
+    :parts_of_missing_dimension => _ = grid.parts(1 + excess)
   }
 }
 

@@ -1,0 +1,31 @@
+// A grid on a sampler, such as an image's pixels.
+
+part of halton
+
+// Cuts a sampler's first few dimensions into equal parts. It borrows the sampler, and never
+// changes, so any number of tasks can read it.
+pub type Grid { sampler: read Sampler, levels: List<Size>, cuts: List<Cut>, cell_count: Int }
+
+// Sets up the grid that cuts each dimension `d` into `base(d)` to the power `levels[d]` equal
+// parts. Dimensions past the end of `levels` aren't cut. It fails just as `block_size` does.
+pub fn Sampler.grid(self, levels: [Size]) -> Grid fails GridError {
+  from self
+
+  require levels.size <= @dimensions()
+
+  cell_count = @block_size(levels)
+  cuts = List.filled_by(levels.size, dimension => @axes[dimension].cut(levels[dimension]))
+  Grid { sampler: self, levels: copy levels, cuts, cell_count }
+}
+
+// Returns the levels that the grid was set up with. A cell has one part number for each.
+pub fn Grid.levels(self) -> [Size] { @levels }
+
+// Returns how many parts a dimension has, which is 1 if it was left out.
+pub fn Grid.parts(self, dimension: Size) -> Int {
+  require dimension < @sampler.dimensions()
+
+  if dimension < @cuts.size { @cuts[dimension].parts } else { 1 }
+}
+
+pub fn Grid.cell_count(self) -> Int { @cell_count }
