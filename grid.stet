@@ -18,6 +18,30 @@ pub fn Sampler.grid(self, levels: [Size]) -> Grid fails GridError {
   Grid { sampler: self, levels: copy levels, cuts, cell_count }
 }
 
+// Sets up the coarsest grid that has at least `sizes[d]` parts in each dimension `d`, as for an
+// image's width and height. It fails just as `grid` would for those levels.
+pub fn Sampler.grid_for_sizes(self, sizes: [Int]) -> Grid fails GridError {
+  from self
+
+  require sizes.size <= @dimensions(), sizes.all(size => size >= 1)
+
+  @grid(List.filled_by(sizes.size, dimension => lowest_level(@base(dimension), sizes[dimension])))
+}
+
+// Returns the lowest level that has at least `size` parts. That many parts may not fit in an Int,
+// so this divides the size and doesn't multiply them.
+fn lowest_level(base: Int, size: Int) -> Size {
+  require base >= 2, size >= 1
+
+  var level: Size = 0, rest = size
+  while rest > 1 {
+    rest = rest.ceil_div(base)
+    level += 1
+  }
+
+  level
+}
+
 // Returns the levels that the grid was set up with. A cell has one part number for each.
 pub fn Grid.levels(self) -> [Size] { @levels }
 

@@ -25,6 +25,9 @@ type Mistake =
   | negative_grid_level
   | too_many_grid_levels
   | parts_of_missing_dimension
+  | no_size
+  | no_size_in_refused_grid
+  | too_many_sizes
 
 // An `excess` of 0 is just within the limit, and 1 is just past it.
 fn go_near_limit(mistake: Mistake, excess: Int) {
@@ -51,6 +54,9 @@ fn go_near_limit(mistake: Mistake, excess: Int) {
     :negative_grid_level => _ = sampler.grid([-excess])
     :too_many_grid_levels => _ = sampler.grid(List.filled(2 + excess, Size(0)))
     :parts_of_missing_dimension => _ = grid.parts(1 + excess)
+    :no_size => _ = sampler.grid_for_sizes([1 - excess])
+    :no_size_in_refused_grid => _ = sampler.grid_for_sizes([1 << 54, 1 - excess]) catch _ {}
+    :too_many_sizes => _ = sampler.grid_for_sizes(List.filled(2 + excess, 1))
   }
 }
 
