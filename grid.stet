@@ -53,3 +53,40 @@ pub fn Grid.parts(self, dimension: Size) -> Int {
 }
 
 pub fn Grid.cell_count(self) -> Int { @cell_count }
+
+// Returns the cell that an index's exact point is in, as one part number for each level.
+pub fn Grid.cell_of(self, index: Index) -> List<Int> {
+  List.filled_by(@levels.size, dimension => {
+    @sampler.exact_coordinate(index, dimension).part(@parts(dimension))
+  })
+}
+
+// Returns an index's number among the samples of its cell.
+pub fn Grid.number_of(self, index: Index) -> SampleNumber { index / @cell_count }
+
+// Returns where a point is within its cell in one dimension, without allocating. That's its
+// coordinate times the number of parts, less its part number.
+pub fn Grid.exact_place_in(self, index: Index, dimension: Size) -> Fraction {
+  require dimension < @sampler.dimensions()
+
+  coordinate = @sampler.exact_coordinate(index, dimension)
+  width = coordinate.denominator / @parts(dimension)
+  Fraction { numerator: coordinate.numerator % width, denominator: width }
+}
+
+// Returns the F64 that's nearest to `exact_place_in`. It's at least 0 and less than 1.
+pub fn Grid.place_in(self, index: Index, dimension: Size) -> F64 {
+  require dimension < @sampler.dimensions()
+
+  @exact_place_in(index, dimension).to_float()
+}
+
+// Returns a point's place in each of the sampler's dimensions, as exact fractions.
+pub fn Grid.exact_place(self, index: Index) -> List<Fraction> {
+  List.filled_by(@sampler.dimensions(), dimension => @exact_place_in(index, dimension))
+}
+
+// Returns a point's place in each of the sampler's dimensions, as floats.
+pub fn Grid.place(self, index: Index) -> List<F64> {
+  List.filled_by(@sampler.dimensions(), dimension => @place_in(index, dimension))
+}

@@ -24,6 +24,9 @@ pub type Fraction = fraction.Fraction
 // A point's position in the sequence.
 pub type Index = Int where it >= 0
 
+// A point's position among those that lie in the same cell of a grid.
+pub type SampleNumber = Int where it >= 0
+
 // One scrambling of the sequence. It never changes, so any number of tasks can read it.
 pub type Sampler { axes: List<Axis> }
   claim primes.are_first_primes(@axes.map(axis => axis.base))

@@ -28,6 +28,11 @@ type Mistake =
   | no_size
   | no_size_in_refused_grid
   | too_many_sizes
+  | cell_of_negative_index
+  | number_of_negative_index
+  | place_of_negative_index
+  | place_in_negative_dimension
+  | place_in_missing_dimension
 
 // An `excess` of 0 is just within the limit, and 1 is just past it.
 fn go_near_limit(mistake: Mistake, excess: Int) {
@@ -57,6 +62,11 @@ fn go_near_limit(mistake: Mistake, excess: Int) {
     :no_size => _ = sampler.grid_for_sizes([1 - excess])
     :no_size_in_refused_grid => _ = sampler.grid_for_sizes([1 << 54, 1 - excess]) catch _ {}
     :too_many_sizes => _ = sampler.grid_for_sizes(List.filled(2 + excess, 1))
+    :cell_of_negative_index => _ = grid.cell_of(-excess)
+    :number_of_negative_index => _ = grid.number_of(-excess)
+    :place_of_negative_index => _ = grid.place(-excess)
+    :place_in_negative_dimension => _ = grid.place_in(0, -excess)
+    :place_in_missing_dimension => _ = grid.place_in(0, 1 + excess)
   }
 }
 

@@ -11,3 +11,19 @@ pub fn seeded(dimensions: Size = 3, seed: u64 = 2027) -> Sampler {
   var rng = random.new(seed)
   Sampler.new(dimensions, () => rng.next())
 }
+
+// Draws levels that aren't refused. They run from a single cell to nearly as many as an Int counts.
+pub fn any_levels(sampler: Sampler, edit rng: random.Rng) -> List<Size> {
+  var levels = List.filled(rng.below(sampler.dimensions() + 1), Size(0))
+  var order = List.filled_by(levels.size, dimension => dimension), room = Int.max_value()
+  rng.shuffle(edit order)
+  for dimension in order {
+    for _ in 0..rng.below(sampler.digits(dimension) + 1) {
+      if room < sampler.base(dimension) { break }
+      room /= sampler.base(dimension)
+      levels[dimension] += 1
+    }
+  }
+
+  levels
+}
