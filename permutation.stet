@@ -64,6 +64,37 @@ fn keyed_image(digit: Int, base: Int, key: u64) -> Int {
   image
 }
 
+// A permutation that's run backward. A sampler doesn't keep these, since their tables would double
+// its memory.
+pub type Inverse { base: Int, order: Order }
+
+pub fn Permutation.inverse(self) -> Inverse {
+  :listed(images) = @order else return Inverse { base: @base, order: @order }
+  var digits = List.filled(@base, u16(0))
+  for digit, image in images { digits[image] = u16(digit) }
+  Inverse { base: @base, order: :listed(digits) }
+}
+
+// Returns the digit that the permutation replaces with `image`.
+pub fn Inverse.apply(self, image: Int) -> Int {
+  require 0 <= image < @base
+
+  match @order {
+    :listed(digits) => digits[image]
+    :keyed(key) => keyed_digit(image, @base, key)
+  }
+}
+
+// Each of `keyed_image`'s steps undoes itself, so this takes them in the opposite order.
+fn keyed_digit(image: Int, base: Int, key: u64) -> Int {
+  require 0 <= image < base
+
+  var digit = image
+  for round in reverse 0..round_count { digit = swap_or_not(digit, base, mix(key +% u64(round))) }
+
+  partner(digit, base, key)
+}
+
 // Pairs up the digits, and tosses a coin for each pair to decide whether its two trade places.
 fn swap_or_not(digit: Int, base: Int, key: u64) -> Int {
   require 0 <= digit < base

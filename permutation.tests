@@ -120,3 +120,18 @@ test "the rounds' keys wrap around, for a key at either end" {
     permutation.apply(digit) == plain_keyed_image(digit, 8209, key)
   }
 }
+
+test "an inverse gives back every digit of a table" (base: TableBase, seed: u64) {
+  var rng = random.new(seed)
+  permutation = Permutation.draw(base, () => rng.next())
+  inverse = permutation.inverse()
+  expect every digit in 0..base { inverse.apply(permutation.apply(digit)) == digit }
+}
+
+test "an inverse gives back the digits of a large base" (base: KeyedBase, key: u64, seed: u64) {
+  var rng = random.new(seed)
+  permutation = Permutation.draw(base, () => key)
+  for digit in [0, rng.below(base), base - 1] {
+    expect permutation.inverse().apply(permutation.apply(digit)) == digit
+  }
+}
