@@ -4,7 +4,7 @@ part cut, proofs/axis
 
 import ./divisor { Divisor }
 import ./fraction { Fraction, largest_denominator }
-import ./permutation { Permutation, keeps_digits_apart }
+import ./permutation { Inverse, Permutation, keeps_digits_apart }
 
 // One digit of a coordinate's numerator.
 type Place {

@@ -45,3 +45,16 @@ test "an axis starts again when it runs out of digits" {
   expect axis.coordinate(axis.denominator - 1) == plain_coordinate(axis, axis.denominator - 1)
   expect axis.coordinate(Int.max_value()) == plain_coordinate(axis, Int.max_value())
 }
+
+test "a part's first index is what its other indexes leave as a remainder" (
+  index: Index,
+  seed: u64,
+) {
+  var rng = random.new(seed)
+  axis = Axis.draw(each(2, 3, 7, 101, 104_729), () => rng.next())
+  for level in 0..=axis.digits() {
+    cut = axis.cut(level)
+    part = plain_coordinate(axis, index).part(cut.parts)
+    expect axis.first_in_part(cut, part) == index % axis.base.pow(level)
+  }
+}
