@@ -4,7 +4,14 @@ part of halton
 
 // Cuts a sampler's first few dimensions into equal parts. It borrows the sampler, and never
 // changes, so any number of tasks can read it.
-pub type Grid { sampler: read Sampler, levels: List<Size>, cuts: List<Cut>, cell_count: Int }
+pub type Grid {
+  sampler: read Sampler,
+  levels: List<Size>,
+  cuts: List<Cut>,
+  // For each cut, how many cells the earlier ones make, and its own number of parts.
+  moduli: List<Moduli>,
+  cell_count: Int,
+}
 
 // Sets up the grid that cuts each dimension `d` into `base(d)` to the power `levels[d]` equal
 // parts. Dimensions past the end of `levels` aren't cut. It fails just as `block_size` does.
@@ -14,8 +21,15 @@ pub fn Sampler.grid(self, levels: [Size]) -> Grid fails GridError {
   require levels.size <= @dimensions()
 
   cell_count = @block_size(levels)
-  cuts = List.filled_by(levels.size, dimension => @axes[dimension].cut(levels[dimension]))
-  Grid { sampler: self, levels: copy levels, cuts, cell_count }
+  var cuts = List<Cut>(), moduli = List<Moduli>(), cells_so_far = 1
+  for dimension, level in levels {
+    cut = @axes[dimension].cut(level)
+    moduli.push(Moduli.new(cells_so_far, cut.parts))
+    cells_so_far *= cut.parts
+    cuts.push(cut)
+  }
+
+  Grid { sampler: self, levels: copy levels, cuts, moduli, cell_count }
 }
 
 // Sets up the coarsest grid that has at least `sizes[d]` parts in each dimension `d`, as for an

@@ -9,11 +9,12 @@
 
 pub module
 
-part blocks, grid, proofs/blocks
+part blocks, grid, cell, proofs/blocks
 
 import ./axis { Axis, Cut, Progress, part_is_on_axis, parts_repeat_slowly }
 import ./divisor { Divisor }
 import ./fraction
+import ./moduli { Moduli }
 import ./permutation { Permutation }
 import ./primes
 import ./source { Unsigned }

@@ -3,6 +3,7 @@
 import halton { Fraction, Sampler }
 import sim
 import tasks
+import ./samplers { plain }
 
 type Mistake =
   | negative_index
@@ -33,6 +34,13 @@ type Mistake =
   | place_of_negative_index
   | place_in_negative_dimension
   | place_in_missing_dimension
+  | too_few_part_numbers
+  | too_many_part_numbers
+  | negative_part
+  | part_outside_grid
+  | part_outside_uncut_dimension
+  | negative_sample_number
+  | samples_from_negative_index
 
 // An `excess` of 0 is just within the limit, and 1 is just past it.
 fn go_near_limit(mistake: Mistake, excess: Int) {
@@ -67,6 +75,13 @@ fn go_near_limit(mistake: Mistake, excess: Int) {
     :place_of_negative_index => _ = grid.place(-excess)
     :place_in_negative_dimension => _ = grid.place_in(0, -excess)
     :place_in_missing_dimension => _ = grid.place_in(0, 1 + excess)
+    :too_few_part_numbers => _ = sampler.grid([2, 1]).samples([1, 2][..2 - excess])
+    :too_many_part_numbers => _ = plain().grid([2, 1]).samples([1, 2, 0][..2 + excess])
+    :negative_part => _ = grid.samples([-excess])
+    :part_outside_grid => _ = sampler.grid([2, 1]).samples([3 + excess, 0])
+    :part_outside_uncut_dimension => _ = sampler.grid([2, 0]).samples([0, excess])
+    :negative_sample_number => _ = grid.samples([0]).index(-excess)
+    :samples_from_negative_index => _ = grid.samples([0]).first_number_from(-excess)
   }
 }
 
