@@ -9,7 +9,7 @@
 
 pub module
 
-part blocks, grid, cell, proofs/blocks
+part blocks, grid, cell, cell_cursor, proofs/blocks
 
 import ./axis { Axis, Cut, Progress, part_is_on_axis, parts_repeat_slowly }
 import ./divisor { Divisor }

@@ -41,6 +41,9 @@ type Mistake =
   | part_outside_uncut_dimension
   | negative_sample_number
   | samples_from_negative_index
+  | negative_start_in_cell
+  | missing_cell_cursor_dimension
+  | missing_cell_cursor_place
 
 // An `excess` of 0 is just within the limit, and 1 is just past it.
 fn go_near_limit(mistake: Mistake, excess: Int) {
@@ -82,6 +85,9 @@ fn go_near_limit(mistake: Mistake, excess: Int) {
     :part_outside_uncut_dimension => _ = sampler.grid([2, 0]).samples([0, excess])
     :negative_sample_number => _ = grid.samples([0]).index(-excess)
     :samples_from_negative_index => _ = grid.samples([0]).first_number_from(-excess)
+    :negative_start_in_cell => _ = grid.samples([0]).cursor(-excess)
+    :missing_cell_cursor_dimension => _ = grid.samples([0]).cursor().coordinate(1 + excess)
+    :missing_cell_cursor_place => _ = grid.samples([0]).cursor().place_in(1 + excess)
   }
 }
 
