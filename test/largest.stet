@@ -1,5 +1,6 @@
-// Runs the built package on more than its tests can: many dimensions, and a large grid.
+// Runs the built package on more than its tests can: many dimensions, and large grids.
 
+import cores
 import halton { Sampler }
 import random
 
@@ -47,8 +48,44 @@ fn check_unscrambled_dimensions() {
   }
 }
 
+// The columns are shared out among the cores, which all read one grid.
+fn check_every_pixel() {
+  var rng = random.new(2027)
+  sampler = Sampler.new(3, () => rng.next())
+  grid = sampler.grid_for_sizes([1920, 1080])
+  counts = cores.map(List.filled_by(1920, x => x), x => {
+    var count = 0
+    for y in 0..1080 {
+      samples = grid.samples([x, y])
+      for number in 0..4 {
+        point = sampler.exact_point(samples.index(number))
+        if point[0].part(2048) == x and point[1].part(2187) == y { count += 1 }
+      }
+    }
+
+    count
+  })
+
+  if counts.sum() != 8_294_400 { panic("a sample is outside its pixel") }
+}
+
+fn check_cell_of_last_dimension() {
+  sampler = Sampler.new(200_000, () => u64.max_value())
+  var levels = List.filled(200_000, Size(0)), cell = List.filled(200_000, 0)
+  (levels[199_999], cell[199_999]) = (2, 7_240_814_585_372)
+  grid = sampler.grid(levels)
+  samples = grid.samples(cell)
+  if samples.index(0) != 123_456_789_012 { panic("the cell has another first sample") }
+
+  last = samples.cursor(samples.last_number())
+  if grid.cell_of(last.index) != cell { panic("the last sample is outside its cell") }
+  if not last.place().all(x => 0.0 <= x < 1.0) { panic("a place is outside its cell") }
+}
+
 fn main() {
   check_unscrambled_dimensions()
   check_many_dimensions()
   check_large_grid()
+  check_every_pixel()
+  check_cell_of_last_dimension()
 }

@@ -11,6 +11,19 @@ const far = 4_000_000_000_000_000_000
 
 type Way = coordinate | cursor_coordinate | exact_point | point | new_cursor | advance | read_cursor
 
+type Question =
+  | new_sampler
+  | new_grid
+  | samples
+  | index
+  | first_number
+  | locate
+  | place_in
+  | place
+  | new_cursor
+  | advance
+  | read_cursor
+
 fn seeded(dimensions: Size) -> Sampler {
   var rng = random.new(1)
   Sampler.new(dimensions, () => rng.next())
@@ -36,10 +49,48 @@ pub fn make_calls(way: Way, dimensions: Size, start: Int, count: Int) -> F64 {
   sum + cursor.coordinate(last)
 }
 
-// Returns the work of one call, on average. A run with no calls shows what making the sampler took.
+// `stet eval` runs this too. Only the last dimension is cut, and the calls are about the cell and
+// the sample at `index`.
+pub fn ask_grid(question: Question, dimensions: Size, level: Size, index: Int, count: Int) -> F64 {
+  sampler = seeded(dimensions)
+  last = dimensions - 1
+  levels = List.filled(last, Size(0)) + [level]
+  grid = sampler.grid(levels)
+  (cell, number) = (grid.cell_of(index), grid.number_of(index))
+  samples = grid.samples(cell)
+  var cursor = samples.cursor(number), sum = 0.0
+  for _ in 0..count {
+    match question {
+      :new_sampler => sum += F64(seeded(dimensions).dimensions())
+      :new_grid => sum += F64(sampler.grid(levels).cell_count())
+      :samples => sum += F64(grid.samples(cell).last_number())
+      :index => sum += F64(samples.index(number))
+      :first_number => sum += F64(samples.first_number_from(index))
+      :locate => sum += F64(grid.cell_of(index)[last] + grid.number_of(index))
+      :place_in => sum += grid.place_in(index, last)
+      :place => sum += grid.place(index)[last]
+      :new_cursor => sum += F64(samples.cursor(number).index)
+      :advance => cursor.advance()
+      :read_cursor => sum += cursor.place()[last]
+    }
+  }
+
+  sum + cursor.place_in(last)
+}
+
 fn work_of(way: Way, dimensions: Size, start: Int) -> F64 {
-  idle = "make_calls(:{way}, {dimensions}, {start}, 0)"
-  busy = "make_calls(:{way}, {dimensions}, {start}, {call_count})"
+  work_per_call("make_calls", ":{way}, {dimensions}, {start}", call_count)
+}
+
+// Every call of a run does the same work, so a few are enough.
+fn work_of_asking(question: Question, dimensions: Size, level: Size, index: Int = far) -> F64 {
+  work_per_call("ask_grid", ":{question}, {dimensions}, {level}, {index}", 4)
+}
+
+// Returns the work of one call, on average. A run with no calls shows what getting ready took.
+fn work_per_call(function: Str, arguments: Str, count: Int) -> F64 {
+  idle = "{function}({arguments}, 0)"
+  busy = "{function}({arguments}, {count})"
   run = exec.run("stet eval test/work.stet --cost {any_argument(idle)} {any_argument(busy)}")
   report = (run.output_if_ok() else panic("stet eval failed")).utf8_lossy()
   counts = report.lines()
@@ -49,7 +100,7 @@ fn work_of(way: Way, dimensions: Size, start: Int) -> F64 {
     panic("the calls weren't counted: {report}")
   }
 
-  F64(counts[1] - counts[0]) / call_count
+  F64(counts[1] - counts[0]) / F64(count)
 }
 
 fn check(what: Str, work: F64, limit: F64) {
@@ -103,9 +154,52 @@ fn check_stepping_is_quicker() {
   }
 }
 
+// A digit of a grid's answer has the same limit as one of a point.
+fn check_work_for_cells() {
+  limit = work_of(:coordinate, 100, far) / 5.0
+  check("a cell's digit, of 53", work_of_asking(:samples, 1, 53) / 53.0, limit)
+  digits = digit_count(100)
+  for question in [Question.samples, Question.locate, Question.place, Question.read_cursor] {
+    check("a digit of {question}, of 100", work_of_asking(question, 100, 5) / digits, limit)
+  }
+
+  // What one more level adds doesn't depend on the base, so no table or base is searched.
+  check("a level of a larger table", work_of_level(100), work_of_level(1))
+  check("a level of a larger keyed base", work_of_level(18_000), work_of_level(1300))
+}
+
+fn work_of_level(dimensions: Size) -> F64 {
+  work_of_asking(:samples, dimensions, 2) - work_of_asking(:samples, dimensions, 1)
+}
+
+// The first grid has 541 cells and the second has 541^5. Both indexes fill the 5 digits.
+fn check_samples_are_found_directly() {
+  for question in [
+    Question.index,
+    Question.first_number,
+    Question.place_in,
+    Question.new_cursor,
+    Question.advance,
+  ] {
+    limit = work_of_asking(question, 100, 1, Int(541).pow(4))
+    check("{question}, far along", work_of_asking(question, 100, 1), limit)
+    check("{question}, among more cells", work_of_asking(question, 100, 5), limit)
+  }
+}
+
+fn check_work_to_set_up() {
+  for (dimensions, level) in [(1, 53), (100, 5)] {
+    limit = work_of_asking(:new_sampler, dimensions, level)
+    check("a grid of {dimensions}", work_of_asking(:new_grid, dimensions, level), limit)
+  }
+}
+
 fn main() {
   check_work_per_digit()
   check_only_digits_matter()
   check_work_to_read()
   check_stepping_is_quicker()
+  check_work_for_cells()
+  check_samples_are_found_directly()
+  check_work_to_set_up()
 }
