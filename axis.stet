@@ -1,6 +1,6 @@
 // One dimension of the sequence, which turns an index into a coordinate.
 
-part cut, proofs/axis
+part cut, proofs/axis, proofs/cut
 
 import ./divisor { Divisor }
 import ./fraction { Fraction, largest_denominator }

@@ -10,6 +10,10 @@ pub type Cut { pub readonly parts: Int, inverses: List<Inverse> }
 pub fn Axis.cut(self, level: Size) -> Cut {
   require level <= @digits()
 
+  claim @is_cut(result, level)
+  claim never panics
+
+  proof power_grows_with_exponent(@base, level, @places.size)
   inverses = List.filled_by(level, at => @places[@places.size - 1 - at].permutation.inverse())
   Cut { parts: @base.pow(level), inverses }
 }
@@ -17,13 +21,43 @@ pub fn Axis.cut(self, level: Size) -> Cut {
 // Returns the lowest index whose coordinate is in this part of one of the axis's own cuts.
 pub fn Axis.first_in_part(self, cut: Cut, part: Int) -> Int {
   require 0 <= part < cut.parts
+  proved require @is_cut(cut, cut.level())
 
-  var rest = part, index = 0
+  spec level = cut.level()
+  claim 0 <= result < cut.parts
+  claim every index: Int {
+    if index >= 0 and @part(index, level) == part { result == index % cut.parts }
+  } by {
+    restoring_undoes_mirroring(self, cut, index, level)
+  }
+
+  claim Inverse.apply.calls.size <= level and Divisor.quotient.calls.size <= level
+  claim never panics
+
+  proof power_grows_with_exponent(@base, level, @places.size)
+  var rest = part, first = 0
   for at in reverse 0..cut.inverses.size {
+    invariant rest >= 0 and 0 <= first < @base.power(level - at)
+    invariant first * @base.power(at) + @restored(cut, rest, at) == @restored(cut, part, level)
+
+    proof power_grows_with_exponent(@base, level - at, @places.size)
     higher = @divisor.quotient(rest)
-    index = index * @base + cut.inverses[at].apply(rest - higher * @base)
+    first = first * @base + cut.inverses[at].apply(rest - higher * @base)
     rest = higher
   }
 
-  index
+  first
+}
+
+// The claims are written in terms of these definitions, which are never compiled.
+
+pub spec fn Cut.level(self) -> Int { @inverses.size }
+
+pub spec fn Axis.is_cut(self, cut: Cut, level: Int) -> Bool {
+  level == cut.inverses.size
+    and level <= @places.size
+    and cut.parts == @base.power(level)
+    and every at, inverse in cut.inverses {
+      inverse.undoes(@places[@places.size - 1 - at].permutation)
+    }
 }

@@ -12,6 +12,8 @@ pub type Grid {
   moduli: List<Moduli>,
   cell_count: Int,
 }
+  claim @sampler.is_grid(@levels) and @cell_count == @sampler.cell_count(@levels, @levels.size)
+  claim @cuts.size == @levels.size and @sampler.are_cuts(@cuts, @levels)
 
 // Sets up the grid that cuts each dimension `d` into `base(d)` to the power `levels[d]` equal
 // parts. Dimensions past the end of `levels` aren't cut. It fails just as `block_size` does.
@@ -23,6 +25,8 @@ pub fn Sampler.grid(self, levels: [Size]) -> Grid fails GridError {
   cell_count = @block_size(levels)
   var cuts = List<Cut>(), moduli = List<Moduli>(), cells_so_far = 1
   for dimension, level in levels {
+    invariant cuts.size == dimension and @are_cuts(cuts, levels)
+
     cut = @axes[dimension].cut(level)
     moduli.push(Moduli.new(cells_so_far, cut.parts))
     cells_so_far *= cut.parts
@@ -103,4 +107,11 @@ pub fn Grid.exact_place(self, index: Index) -> List<Fraction> {
 // Returns a point's place in each of the sampler's dimensions, as floats.
 pub fn Grid.place(self, index: Index) -> List<F64> {
   List.filled_by(@sampler.dimensions(), dimension => @place_in(index, dimension))
+}
+
+// The claims are written in terms of these definitions, which are never compiled.
+
+spec fn Sampler.are_cuts(self, cuts: [Cut], levels: [Size]) -> Bool {
+  cuts.size <= levels.size <= @axes.size
+    and every dimension, cut in cuts { @axes[dimension].is_cut(cut, levels[dimension]) }
 }

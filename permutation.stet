@@ -17,7 +17,7 @@ type Order = listed(List<u16>) | keyed(u64)
 
 pub type Permutation { pub readonly base: Int, order: Order }
   claim @base >= 2
-  claim if @order is :listed(images) { is_table(images, @base) }
+  claim if @order is :listed(images) { @base <= largest_table and is_table(images, @base) }
 
 // Draws a permutation of the digits below `base`. Any random numbers give a valid one.
 pub fn Permutation.draw<E>(base: Int, next_random: fn() -> u64 fails E) -> Permutation fails E {
@@ -66,18 +66,36 @@ fn keyed_image(digit: Int, base: Int, key: u64) -> Int {
 
 // A permutation that's run backward. A sampler doesn't keep these, since their tables would double
 // its memory.
-pub type Inverse { base: Int, order: Order }
+pub type Inverse { pub readonly base: Int, order: Order }
+  claim @base >= 2
+  claim if @order is :listed(digits) {
+    digits.size == @base and every digit in digits { digit < @base }
+  }
 
 pub fn Permutation.inverse(self) -> Inverse {
+  claim result.undoes(self)
+  claim never panics
+
+  proof if @order is :keyed(key) { key_is_undone(@base, key) }
   :listed(images) = @order else return Inverse { base: @base, order: @order }
   var digits = List.filled(@base, u16(0))
-  for digit, image in images { digits[image] = u16(digit) }
+  for digit, image in images {
+    invariant digits.size == @base and every found in digits { found < @base }
+    invariant every done in 0..digit { digits[images[done]] == done }
+
+    digits[image] = u16(digit)
+  }
+
   Inverse { base: @base, order: :listed(digits) }
 }
 
 // Returns the digit that the permutation replaces with `image`.
 pub fn Inverse.apply(self, image: Int) -> Int {
   require 0 <= image < @base
+
+  claim result == @digit(image)
+  claim swap_or_not.calls.size <= 16
+  claim terminates
 
   match @order {
     :listed(digits) => digits[image]
@@ -89,8 +107,16 @@ pub fn Inverse.apply(self, image: Int) -> Int {
 fn keyed_digit(image: Int, base: Int, key: u64) -> Int {
   require 0 <= image < base
 
+  claim result == before_rounds(image, base, key, round_count)
+  claim swap_or_not.calls.size <= round_count
+
   var digit = image
-  for round in reverse 0..round_count { digit = swap_or_not(digit, base, mix(key +% u64(round))) }
+  for round in reverse 0..round_count {
+    invariant 0 <= digit < base
+    invariant before_rounds(digit, base, key, round) == before_rounds(image, base, key, round_count)
+
+    digit = swap_or_not(digit, base, mix(key +% u64(round)))
+  }
 
   partner(digit, base, key)
 }
@@ -165,6 +191,34 @@ spec fn after_rounds(digit: Int, base: Int, key: u64, rounds: Int) -> Int {
 
   if rounds == 0 { return partner(digit, base, key) }
   swap_or_not(after_rounds(digit, base, key, rounds - 1), base, mix(key +% u64(rounds - 1)))
+}
+
+// What an inverse's `apply` returns.
+pub spec fn Inverse.digit(self, image: Int) -> Int {
+  opaque
+
+  claim 0 <= result < @base
+
+  if not (0 <= image < @base) { return 0 }
+  match @order {
+    :listed(digits) => Int(digits[image])
+    :keyed(key) => before_rounds(image, @base, key, round_count)
+  }
+}
+
+spec fn before_rounds(image: Int, base: Int, key: u64, rounds: Int) -> Int {
+  require 0 <= image < base <= Int.max_value(), 0 <= rounds <= round_count
+  decreases rounds
+
+  claim 0 <= result < base
+
+  if rounds == 0 { return partner(image, base, key) }
+  before_rounds(swap_or_not(image, base, mix(key +% u64(rounds - 1))), base, key, rounds - 1)
+}
+
+pub spec fn Inverse.undoes(self, permutation: Permutation) -> Bool {
+  @base == permutation.base
+    and every digit in 0..@base { @digit(permutation.image(digit)) == digit }
 }
 
 // No two digits have the same image.
