@@ -4,6 +4,7 @@ part cut, proofs/axis, proofs/cut
 
 import ./divisor { Divisor }
 import ./fraction { Fraction, largest_denominator }
+import ./moduli { divides_in_turn }
 import ./permutation { Inverse, Permutation, keeps_digits_apart }
 
 // One digit of a coordinate's numerator.

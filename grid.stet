@@ -14,6 +14,8 @@ pub type Grid {
 }
   claim @sampler.is_grid(@levels) and @cell_count == @sampler.cell_count(@levels, @levels.size)
   claim @cuts.size == @levels.size and @sampler.are_cuts(@cuts, @levels)
+  claim @moduli.size == @levels.size and @sampler.are_moduli(@moduli, @levels)
+  claim @cell_count >= 1
 
 // Sets up the grid that cuts each dimension `d` into `base(d)` to the power `levels[d]` equal
 // parts. Dimensions past the end of `levels` aren't cut. It fails just as `block_size` does.
@@ -22,11 +24,32 @@ pub fn Sampler.grid(self, levels: [Size]) -> Grid fails GridError {
 
   require levels.size <= @dimensions()
 
+  claim if @block_size(levels) returns size {
+    succeeds
+      and result.cell_count() == size
+      and result.levels() == levels
+      and identical(result.sampler, self)
+  } else {
+    fails
+  }
+
+  claim every problem: GridError {
+    (fails GridError(reported) and reported == problem)
+      == (@block_size(levels) fails GridError(reported) and reported == problem)
+  }
+
+  claim terminates
+  claim never panics
+
   cell_count = @block_size(levels)
   var cuts = List<Cut>(), moduli = List<Moduli>(), cells_so_far = 1
   for dimension, level in levels {
     invariant cuts.size == dimension and @are_cuts(cuts, levels)
+    invariant moduli.size == dimension and @are_moduli(moduli, levels)
+    invariant cells_so_far == @cell_count(levels, dimension)
 
+    proof cell_count_grows(self, levels, dimension + 1, levels.size)
+    proof parts_are_coprime_to_earlier_cells(self, levels, dimension)
     cut = @axes[dimension].cut(level)
     moduli.push(Moduli.new(cells_so_far, cut.parts))
     cells_so_far *= cut.parts
@@ -114,4 +137,10 @@ pub fn Grid.place(self, index: Index) -> List<F64> {
 spec fn Sampler.are_cuts(self, cuts: [Cut], levels: [Size]) -> Bool {
   cuts.size <= levels.size <= @axes.size
     and every dimension, cut in cuts { @axes[dimension].is_cut(cut, levels[dimension]) }
+}
+
+spec fn Sampler.are_moduli(self, moduli: [Moduli], levels: [Size]) -> Bool {
+  every dimension, pair in moduli {
+    pair.first == @cell_count(levels, dimension) and pair.second == @part_count(levels, dimension)
+  }
 }

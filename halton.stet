@@ -9,12 +9,12 @@
 
 pub module
 
-part blocks, grid, cell, cell_cursor, proofs/blocks
+part blocks, grid, cell, cell_cursor, proofs/blocks, proofs/grid
 
 import ./axis { Axis, Cut, Progress, part_is_on_axis, parts_repeat_slowly }
 import ./divisor { Divisor }
 import ./fraction
-import ./moduli { Moduli }
+import ./moduli { Moduli, are_coprime }
 import ./permutation { Permutation }
 import ./primes
 import ./source { Unsigned }

@@ -13,20 +13,6 @@ spec fn Axis.restored(self, cut: Cut, part: Int, count: Int) -> Int {
   digit * @base.power(count - 1) + @restored(cut, part / @base, count - 1)
 }
 
-proof fn divides_in_turn(number: Int, first: Int, second: Int) {
-  require number >= 0, first >= 1, second >= 1
-
-  claim number / (first * second) == number / first / second
-  claim number % (first * second) == number / first % second * first + number % first
-
-  division_is_unique(
-    number,
-    first * second,
-    number / first / second,
-    number / first % second * first + number % first,
-  )
-}
-
 // Each level adds the image of the number's next digit to the leading digits.
 proof fn leading_digits_grow(axis: Axis, number: Int, count: Int, level: Int) {
   require number >= 0, 1 <= level <= count <= axis.places.size
