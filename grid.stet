@@ -66,6 +66,22 @@ pub fn Sampler.grid_for_sizes(self, sizes: [Int]) -> Grid fails GridError {
 
   require sizes.size <= @dimensions(), sizes.all(size => size >= 1)
 
+  spec levels =
+    range_list(0, sizes.size).map(dimension => lowest_level(@base(dimension), sizes[dimension]))
+  claim if @grid(levels) returns _ {
+    succeeds and result.levels() == levels and identical(result.sampler, self)
+  } else {
+    fails
+  }
+
+  claim every problem: GridError {
+    (fails GridError(reported) and reported == problem)
+      == (@grid(levels) fails GridError(reported) and reported == problem)
+  }
+
+  claim terminates
+  claim never panics
+
   @grid(List.filled_by(sizes.size, dimension => lowest_level(@base(dimension), sizes[dimension])))
 }
 
@@ -74,8 +90,17 @@ pub fn Sampler.grid_for_sizes(self, sizes: [Int]) -> Grid fails GridError {
 fn lowest_level(base: Int, size: Int) -> Size {
   require base >= 2, size >= 1
 
+  claim base.power(result) >= size and (result == 0 or base.power(result - 1) < size)
+  claim terminates
+  claim never panics
+
   var level: Size = 0, rest = size
   while rest > 1 {
+    invariant rest >= 1 and (rest - 1) * base.power(level) < size <= rest * base.power(level)
+    invariant level == 0 or base.power(level - 1) < size
+    invariant level <= 63 and rest <= 1 << (63 - level)
+    decreases rest
+
     rest = rest.ceil_div(base)
     level += 1
   }
@@ -90,6 +115,10 @@ pub fn Grid.levels(self) -> [Size] { @levels }
 pub fn Grid.parts(self, dimension: Size) -> Int {
   require dimension < @sampler.dimensions()
 
+  claim result
+    == if dimension < @levels.size { @sampler.base(dimension).power(@levels[dimension]) } else { 1 }
+  claim never panics
+
   if dimension < @cuts.size { @cuts[dimension].parts } else { 1 }
 }
 
@@ -97,19 +126,45 @@ pub fn Grid.cell_count(self) -> Int { @cell_count }
 
 // Returns the cell that an index's exact point is in, as one part number for each level.
 pub fn Grid.cell_of(self, index: Index) -> List<Int> {
-  List.filled_by(@levels.size, dimension => {
-    @sampler.exact_coordinate(index, dimension).part(@parts(dimension))
-  })
+  claim result == @sampler.cell_at(@levels, index)
+  claim if succeeds { costs_at_most(@sampler.all_digits()) }
+  claim terminates
+  claim never panics
+
+  proof digits_before_are_among_all(@sampler, @levels.size)
+  var cell = List<Int>()
+  for dimension, cut in @cuts {
+    invariant cell == @sampler.cell_at(@levels, index)[..dimension]
+    invariant costs_at_most(@sampler.digits_before(dimension))
+
+    cell.push(@sampler.exact_coordinate(index, dimension).part(cut.parts))
+  }
+
+  cell
 }
 
 // Returns an index's number among the samples of its cell.
-pub fn Grid.number_of(self, index: Index) -> SampleNumber { index / @cell_count }
+pub fn Grid.number_of(self, index: Index) -> SampleNumber {
+  claim never panics
+
+  index / @cell_count
+}
 
 // Returns where a point is within its cell in one dimension, without allocating. That's its
 // coordinate times the number of parts, less its part number.
 pub fn Grid.exact_place_in(self, index: Index, dimension: Size) -> Fraction {
   require dimension < @sampler.dimensions()
 
+  spec parts = @parts(dimension)
+  spec whole = @sampler.exact_coordinate(index, dimension)
+  claim result.denominator * parts == whole.denominator
+  claim result.numerator == whole.numerator - whole.part(parts) * result.denominator
+  claim costs_at_most(@sampler.digits(dimension))
+  claim terminates
+  claim never panics
+  claim never allocates
+
+  proof parts_divide_denominator(self, dimension)
   coordinate = @sampler.exact_coordinate(index, dimension)
   width = coordinate.denominator / @parts(dimension)
   Fraction { numerator: coordinate.numerator % width, denominator: width }
@@ -119,16 +174,36 @@ pub fn Grid.exact_place_in(self, index: Index, dimension: Size) -> Fraction {
 pub fn Grid.place_in(self, index: Index, dimension: Size) -> F64 {
   require dimension < @sampler.dimensions()
 
+  claim result == @exact_place_in(index, dimension).to_float()
+  claim 0.0 <= result < 1.0
+  claim costs_at_most(@sampler.digits(dimension))
+  claim terminates
+  claim never panics
+  claim never allocates
+
   @exact_place_in(index, dimension).to_float()
 }
 
 // Returns a point's place in each of the sampler's dimensions, as exact fractions.
 pub fn Grid.exact_place(self, index: Index) -> List<Fraction> {
+  claim result.size == @sampler.dimensions()
+  claim every dimension, place in result { place == @exact_place_in(index, dimension) }
+  claim if succeeds { costs_at_most(@sampler.all_digits()) }
+  claim terminates
+  claim never panics
+
   List.filled_by(@sampler.dimensions(), dimension => @exact_place_in(index, dimension))
 }
 
 // Returns a point's place in each of the sampler's dimensions, as floats.
 pub fn Grid.place(self, index: Index) -> List<F64> {
+  claim result.size == @sampler.dimensions()
+  claim every dimension, x in result { x == @place_in(index, dimension) }
+  claim every x in result { 0.0 <= x < 1.0 }
+  claim if succeeds { costs_at_most(@sampler.all_digits()) }
+  claim terminates
+  claim never panics
+
   List.filled_by(@sampler.dimensions(), dimension => @place_in(index, dimension))
 }
 

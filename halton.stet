@@ -15,7 +15,7 @@ import ./axis { Axis, Cut, Progress, part_is_on_axis, parts_repeat_slowly }
 import ./divisor { Divisor }
 import ./fraction
 import ./moduli { Moduli, are_coprime }
-import ./permutation { Permutation }
+import ./permutation { Inverse, Permutation }
 import ./primes
 import ./source { Unsigned }
 
@@ -241,9 +241,10 @@ pub proof fn bases_are_what_callers_see(sampler: Sampler, index: Index) {
 // The claims are written in terms of these definitions, which are never compiled.
 
 // Whether a call has worked on no more than this many digits. Each takes a division to find, and a
-// lookup to permute. test/work.stet counts the work that does neither.
+// lookup to permute it or undo that. test/work.stet counts the work that does neither.
 spec fn costs_at_most(digits: Int) -> Bool {
-  Divisor.quotient.calls.size <= digits and Permutation.apply.calls.size <= digits
+  Divisor.quotient.calls.size <= digits
+    and Permutation.apply.calls.size + Inverse.apply.calls.size <= digits
 }
 
 // How many digits a whole point has.

@@ -29,3 +29,27 @@ proof fn prime_divides_divisor_of_power(prime: Int, exponent: Int, divisor: Int,
     division_is_unique(other, prime, other / divisor * (divisor / prime), 0)
   }
 }
+
+proof fn parts_divide_denominator(grid: Grid, dimension: Size) {
+  require dimension < grid.sampler.dimensions()
+
+  claim grid.sampler.axes[dimension].denominator % grid.parts(dimension) == 0
+
+  if dimension < grid.levels.size {
+    axis = grid.sampler.axes[dimension]
+    power_of_sum(axis.base, grid.levels[dimension], axis.digits() - grid.levels[dimension])
+  }
+}
+
+// How many digits a point's first few dimensions have.
+spec fn Sampler.digits_before(self, dimension: Int) -> Int {
+  require 0 <= dimension <= @axes.size
+
+  @axes[..dimension].sum(axis => axis.digits())
+}
+
+proof fn digits_before_are_among_all(sampler: Sampler, dimension: Int) {
+  require 0 <= dimension <= sampler.axes.size
+
+  claim sampler.digits_before(dimension) <= sampler.all_digits()
+}
