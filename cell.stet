@@ -6,6 +6,7 @@ part of halton
 // The indexes whose exact points lie in one cell, in rising order and numbered from 0. There's
 // always at least one. It borrows the grid.
 pub type CellSamples { grid: read Grid, first_index: Index }
+  claim @first_index < @grid.cell_count
 
 // The sample that was asked for would come after the index `Int.max_value()`.
 pub data NoSuchSample {}
@@ -20,33 +21,110 @@ pub fn Grid.samples(self, cell: [Int]) -> CellSamples {
   from self
 
   require cell.size == @levels.size
-  require every dimension, part in cell { 0 <= part < @parts(dimension) }
+  require every dimension in 0..cell.size { 0 <= cell[dimension] < @parts(dimension) }
+
+  claim identical(result.grid, self) and @sampler.cell_at(@levels, result.first_index) == cell
+  claim costs_at_most(@sampler.all_digits())
+  claim terminates
+  claim never panics
+  claim never allocates
+
+  spec wanted = @sampler.sample_in_block(@levels, cell, 0)
+  proof block_has_a_sample(@sampler, @levels, cell, 0)
+  proof digits_before_are_among_all(@sampler, @levels.size)
 
   // After each pass, this is the first index that's in the right part of the dimensions so far.
   var first_index = 0
   for dimension, cut in @cuts {
+    invariant 0 <= first_index < @sampler.cell_count(@levels, dimension)
+    invariant first_index == wanted % @sampler.cell_count(@levels, dimension)
+    invariant costs_at_most(@sampler.digits_before(dimension))
+
+    proof cut_fits_its_moduli(self, dimension, wanted)
     first_in_part = @sampler.axes[dimension].first_in_part(cut, cell[dimension])
+    prove first_in_part == wanted % cut.parts
     first_index = @moduli[dimension].combine(first_index, first_in_part)
+    prove first_index == wanted % (@moduli[dimension].first * @moduli[dimension].second)
   }
 
+  prove first_index == wanted by { division_is_unique(wanted, @cell_count, 0, wanted) }
   CellSamples { grid: self, first_index }
 }
 
 // Returns the index of the sample that has this number.
 pub fn CellSamples.index(self, number: SampleNumber) -> Index fails NoSuchSample {
+  claim succeeds == (number <= @last_number())
+  claim if succeeds { result == @sample(number) }
+  claim costs_at_most(0)
+  claim terminates
+  claim never panics
+  claim never allocates
+
   if number > @last_number() { fail NoSuchSample {} }
   @first_index + number * @grid.cell_count
 }
 
 pub fn CellSamples.last_number(self) -> SampleNumber {
+  claim @sample(result) <= Int.max_value() < @sample(result + 1)
+  claim costs_at_most(0)
+  claim terminates
+  claim never panics
+  claim never allocates
+
   (Int.max_value() - @first_index) / @grid.cell_count
 }
 
 // Returns the number of the first sample that's at or after an index, as for carrying on from a run
 // through the whole sequence.
 pub fn CellSamples.first_number_from(self, index: Index) -> SampleNumber fails NoSuchSample {
+  claim fails == (index > @sample(@last_number()))
+  claim if succeeds {
+    result <= @last_number()
+      and index <= @sample(result)
+      and (result == 0 or @sample(result - 1) < index)
+  }
+
+  claim costs_at_most(0)
+  claim terminates
+  claim never panics
+  claim never allocates
+
   if index <= @first_index { return 0 }
   number = (index - @first_index).ceil_div(@grid.cell_count)
   if number > @last_number() { fail NoSuchSample {} }
   number
+}
+
+// An index is one of a cell's samples just if its exact point lies in that cell, whatever the
+// scrambling. `number_of` says which sample it is.
+pub proof fn samples_are_the_points_in_a_cell(
+  grid: Grid,
+  cell: [Int],
+  index: Index,
+  number: SampleNumber,
+) {
+  require grid.sampler.is_cell(grid.levels, cell)
+
+  claim (grid.samples(cell).index(number) returns found and found == index)
+    == (grid.cell_of(index) == cell and grid.number_of(index) == number)
+
+  first = grid.samples(cell).first_index
+  cells_repeat_with_blocks(grid.sampler, grid.levels, first, index)
+  index_splits(number, first, grid.cell_count)
+}
+
+// A cell's samples rise with their numbers, and no number is skipped.
+pub proof fn samples_are_in_order(
+  samples: CellSamples,
+  earlier: SampleNumber,
+  later: SampleNumber,
+) {
+  require earlier < later
+
+  claim if samples.index(later) returns high { samples.index(earlier) returns low and low < high }
+}
+
+// The index of a sample, which may be too large for an Int.
+pub spec fn CellSamples.sample(self, number: Int) -> Int {
+  @first_index + number * @grid.cell_count
 }

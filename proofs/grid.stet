@@ -53,3 +53,83 @@ proof fn digits_before_are_among_all(sampler: Sampler, dimension: Int) {
 
   claim sampler.digits_before(dimension) <= sampler.all_digits()
 }
+
+// The first index from `start` up to `end` whose point is in a cell, or else `end`.
+spec fn Sampler.first_in_cell(self, levels: [Size], cell: [Int], start: Int, end: Int) -> Int {
+  require @is_grid(levels), start <= end
+  decreases end - start
+
+  claim start <= result <= end and (result == end or @cell_at(levels, result) == cell)
+  claim every index in start..result { @cell_at(levels, index) != cell }
+
+  if start == end or @cell_at(levels, start) == cell { return start }
+  @first_in_cell(levels, cell, start + 1, end)
+}
+
+// The index whose point is in a cell, in the block that begins at `start`.
+spec fn Sampler.sample_in_block(self, levels: [Size], cell: [Int], start: Int) -> Int {
+  opaque
+
+  require @is_grid(levels)
+
+  @first_in_cell(levels, cell, start, start + @cell_count(levels, levels.size))
+}
+
+proof fn block_has_a_sample(sampler: Sampler, levels: [Size], cell: [Int], start: Int) {
+  require sampler.is_grid(levels), sampler.is_cell(levels, cell), start >= 0
+
+  spec found = sampler.sample_in_block(levels, cell, start)
+  claim start <= found < start + sampler.cell_count(levels, levels.size)
+  claim sampler.cell_at(levels, found) == cell
+
+  block_reaches_cell(sampler, levels, start, cell)
+}
+
+// Two points are in the same cell just if they're at the same position in their aligned blocks.
+proof fn cells_repeat_with_blocks(sampler: Sampler, levels: [Size], first: Int, index: Int) {
+  spec size = sampler.cell_count(levels, levels.size)
+
+  require sampler.is_grid(levels), 0 <= first < size, index >= 0
+
+  claim (sampler.cell_at(levels, index) == sampler.cell_at(levels, first))
+    == (index % size == first)
+
+  cell = sampler.cell_at(levels, first)
+  start = index / size * size
+  found = sampler.sample_in_block(levels, cell, start)
+  point_is_in_a_cell(sampler, levels, first)
+  block_has_a_sample(sampler, levels, cell, start)
+  same_cell_has_same_position(sampler, levels, first, found)
+  division_is_unique(found, size, index / size, found - start)
+  if sampler.cell_at(levels, index) == cell {
+    same_cell_has_same_position(sampler, levels, first, index)
+  }
+}
+
+proof fn same_cell_has_same_position(sampler: Sampler, levels: [Size], first: Int, index: Int) {
+  spec size = sampler.cell_count(levels, levels.size)
+
+  require sampler.is_grid(levels), 0 <= first < size, index >= 0
+  require sampler.cell_at(levels, index) == sampler.cell_at(levels, first)
+
+  claim index % size == first
+
+  if index < first {
+    near_points_are_apart(sampler, levels, index, first)
+  } else {
+    cell_count_divides_distance(sampler, levels, first, index, levels.size)
+    division_is_unique(index, size, (index - first) / size, first)
+  }
+}
+
+proof fn cut_fits_its_moduli(grid: Grid, dimension: Int, index: Int) {
+  require 0 <= dimension < grid.levels.size
+
+  spec axis = grid.sampler.axes[dimension]
+  spec cut = grid.cuts[dimension]
+  spec pair = grid.moduli[dimension]
+  claim axis.is_cut(cut, cut.level()) and cut.level() <= axis.digits()
+  claim grid.sampler.cell_at(grid.levels, index)[dimension] == axis.part(index, cut.level())
+  claim pair.first == grid.sampler.cell_count(grid.levels, dimension) and pair.second == cut.parts
+  claim pair.first * pair.second == grid.sampler.cell_count(grid.levels, dimension + 1)
+}
