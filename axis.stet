@@ -201,3 +201,21 @@ pub proof fn parts_repeat_slowly(axis: Axis, a: Int, b: Int, level: Int) {
   part_is_leading_digits(axis, a, level)
   leading_digits_fix_remainder(axis, a, b, axis.places.size, level)
 }
+
+// Each part of a finer level lies within one part of a coarser level.
+pub proof fn parts_nest(axis: Axis, index: Int, coarse: Int, fine: Int) {
+  require 0 <= coarse <= fine <= axis.digits()
+
+  claim axis.part(index, coarse) == axis.part(index, fine) / axis.base.power(fine - coarse)
+
+  count = axis.places.size
+  part_is_leading_digits(axis, index, coarse)
+  part_is_leading_digits(axis, index, fine)
+  mirrored_fits(axis, index, count)
+  power_of_sum(axis.base, count - fine, fine - coarse)
+  divides_in_turn(
+    axis.numerator(index),
+    axis.base.power(count - fine),
+    axis.base.power(fine - coarse),
+  )
+}

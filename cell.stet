@@ -124,6 +124,65 @@ pub proof fn samples_are_in_order(
   claim if samples.index(later) returns high { samples.index(earlier) returns low and low < high }
 }
 
+// Cut a cell into the smaller cells of a finer grid. Each of those gets exactly one of any run of
+// as many of the cell's samples as there are smaller cells.
+pub proof fn run_has_one_sample_in_each_smaller_cell(
+  samples: CellSamples,
+  finer: [Size],
+  start: SampleNumber,
+  smaller: [Int],
+) {
+  spec sampler = samples.grid.sampler
+  spec levels = samples.grid.levels
+
+  require sampler.is_grid(finer), is_finer(finer, levels), sampler.is_cell(finer, smaller)
+  require sampler.is_within(finer, smaller, levels, sampler.cell_at(levels, samples.first_index))
+
+  spec count = sampler.cell_count(finer, finer.size) / samples.grid.cell_count
+  claim count * samples.grid.cell_count == sampler.cell_count(finer, finer.size)
+  claim any number in start..start + count {
+    sampler.cell_at(finer, samples.sample(number)) == smaller
+  }
+
+  claim every b in start..start + count {
+    every a in start..b {
+      sampler.cell_at(finer, samples.sample(a)) != sampler.cell_at(finer, samples.sample(b))
+    }
+  }
+
+  finer_count_is_a_multiple(sampler, levels, finer, finer.size)
+  run_reaches_smaller_cell(samples, finer, start, count, smaller)
+  prove every b in start..start + count {
+    every a in start..b {
+      sampler.cell_at(finer, samples.sample(a)) != sampler.cell_at(finer, samples.sample(b))
+    }
+  } by {
+    near_samples_are_apart(samples, finer, count, a, b)
+  }
+}
+
+// The claims are written in terms of these definitions, which are never compiled.
+
+pub spec fn is_finer(finer: [Size], levels: [Size]) -> Bool {
+  levels.size <= finer.size and every dimension, level in levels { level <= finer[dimension] }
+}
+
+// Whether a cell of a finer grid lies within a cell of a coarser one.
+pub spec fn Sampler.is_within(
+  self,
+  finer: [Size],
+  smaller: [Int],
+  levels: [Size],
+  cell: [Int],
+) -> Bool {
+  cell.size == levels.size
+    and smaller.size == finer.size
+    and levels.size <= finer.size <= @axes.size
+    and every dimension, part in cell {
+      part == smaller[dimension] / @axes[dimension].base.power(finer[dimension] - levels[dimension])
+    }
+}
+
 // The index of a sample, which may be too large for an Int.
 pub spec fn CellSamples.sample(self, number: Int) -> Int {
   @first_index + number * @grid.cell_count

@@ -11,7 +11,7 @@ pub module
 
 part blocks, grid, cell, cell_cursor, proofs/blocks, proofs/grid
 
-import ./axis { Axis, Cut, Progress, part_is_on_axis, parts_repeat_slowly }
+import ./axis { Axis, Cut, Progress, part_is_on_axis, parts_nest, parts_repeat_slowly }
 import ./divisor { Divisor }
 import ./fraction
 import ./moduli { Moduli, are_coprime }

@@ -133,3 +133,86 @@ proof fn cut_fits_its_moduli(grid: Grid, dimension: Int, index: Int) {
   claim pair.first == grid.sampler.cell_count(grid.levels, dimension) and pair.second == cut.parts
   claim pair.first * pair.second == grid.sampler.cell_count(grid.levels, dimension + 1)
 }
+
+proof fn finer_count_is_a_multiple(sampler: Sampler, levels: [Size], finer: [Size], count: Int) {
+  require sampler.is_grid(finer), is_finer(finer, levels), 0 <= count <= finer.size
+  decreases count
+
+  claim sampler.cell_count(finer, count) % sampler.cell_count(levels, min(count, levels.size)) == 0
+
+  if count > 0 {
+    last = count - 1
+    cells = sampler.cell_count(levels, min(last, levels.size))
+    level = if last < levels.size { levels[last] } else { 0 }
+    base = sampler.axes[last].base
+    times = sampler.cell_count(finer, last) / cells * base.power(finer[last] - level)
+    finer_count_is_a_multiple(sampler, levels, finer, last)
+    power_of_sum(base, level, finer[last] - level)
+    prove sampler.cell_count(levels, min(count, levels.size)) == cells * base.power(level)
+    division_is_unique(sampler.cell_count(finer, count), cells * base.power(level), times, 0)
+  }
+}
+
+proof fn near_samples_are_apart(samples: CellSamples, finer: [Size], count: Int, a: Int, b: Int) {
+  spec sampler = samples.grid.sampler
+
+  require sampler.is_grid(finer), 0 <= a < b < a + count
+  require count * samples.grid.cell_count == sampler.cell_count(finer, finer.size)
+
+  claim sampler.cell_at(finer, samples.sample(a)) != sampler.cell_at(finer, samples.sample(b))
+
+  near_points_are_apart(sampler, finer, samples.sample(a), samples.sample(b))
+}
+
+// The run spans a block of the finer grid. That has a point in the smaller cell, which is therefore
+// one of the larger cell's samples.
+proof fn run_reaches_smaller_cell(
+  samples: CellSamples,
+  finer: [Size],
+  start: Int,
+  count: Int,
+  smaller: [Int],
+) {
+  spec sampler = samples.grid.sampler
+  spec levels = samples.grid.levels
+
+  require sampler.is_grid(finer), is_finer(finer, levels), sampler.is_cell(finer, smaller)
+  require sampler.is_within(finer, smaller, levels, sampler.cell_at(levels, samples.first_index))
+  require start >= 0, count * samples.grid.cell_count == sampler.cell_count(finer, finer.size)
+
+  claim any number in start..start + count {
+    sampler.cell_at(finer, samples.sample(number)) == smaller
+  }
+
+  size = samples.grid.cell_count
+  found = sampler.sample_in_block(finer, smaller, start * size)
+  block_has_a_sample(sampler, finer, smaller, start * size)
+  point_is_in_larger_cell(
+    sampler,
+    finer,
+    levels,
+    sampler.cell_at(levels, samples.first_index),
+    found,
+  )
+  same_cell_has_same_position(sampler, levels, samples.first_index, found)
+  prove start <= found / size < start + count and samples.sample(found / size) == found
+}
+
+proof fn point_is_in_larger_cell(
+  sampler: Sampler,
+  finer: [Size],
+  levels: [Size],
+  cell: [Int],
+  index: Int,
+) {
+  require sampler.is_grid(finer), is_finer(finer, levels)
+  require sampler.is_within(finer, sampler.cell_at(finer, index), levels, cell)
+
+  claim sampler.cell_at(levels, index) == cell
+
+  prove every dimension in 0..levels.size {
+    sampler.cell_at(levels, index)[dimension] == cell[dimension]
+  } by {
+    parts_nest(sampler.axes[dimension], index, levels[dimension], finer[dimension])
+  }
+}
