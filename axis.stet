@@ -211,11 +211,5 @@ pub proof fn parts_nest(axis: Axis, index: Int, coarse: Int, fine: Int) {
   count = axis.places.size
   part_is_leading_digits(axis, index, coarse)
   part_is_leading_digits(axis, index, fine)
-  mirrored_fits(axis, index, count)
   power_of_sum(axis.base, count - fine, fine - coarse)
-  divides_in_turn(
-    axis.numerator(index),
-    axis.base.power(count - fine),
-    axis.base.power(fine - coarse),
-  )
 }

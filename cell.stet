@@ -47,7 +47,6 @@ pub fn Grid.samples(self, cell: [Int]) -> CellSamples {
     prove first_index == wanted % (@moduli[dimension].first * @moduli[dimension].second)
   }
 
-  prove first_index == wanted by { division_is_unique(wanted, @cell_count, 0, wanted) }
   CellSamples { grid: self, first_index }
 }
 

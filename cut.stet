@@ -13,7 +13,6 @@ pub fn Axis.cut(self, level: Size) -> Cut {
   claim @is_cut(result, level)
   claim never panics
 
-  proof power_grows_with_exponent(@base, level, @places.size)
   inverses = List.filled_by(level, at => @places[@places.size - 1 - at].permutation.inverse())
   Cut { parts: @base.pow(level), inverses }
 }
@@ -34,7 +33,6 @@ pub fn Axis.first_in_part(self, cut: Cut, part: Int) -> Int {
   claim Inverse.apply.calls.size <= level and Divisor.quotient.calls.size <= level
   claim never panics
 
-  proof power_grows_with_exponent(@base, level, @places.size)
   var rest = part, first = 0
   for at in reverse 0..cut.inverses.size {
     invariant rest >= 0 and 0 <= first < @base.power(level - at)

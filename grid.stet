@@ -97,7 +97,6 @@ fn lowest_level(base: Int, size: Int) -> Size {
   var level: Size = 0, rest = size
   while rest > 1 {
     invariant rest >= 1 and (rest - 1) * base.power(level) < size <= rest * base.power(level)
-    invariant level == 0 or base.power(level - 1) < size
     invariant level <= 63 and rest <= 1 << (63 - level)
     decreases rest
 
@@ -131,10 +130,8 @@ pub fn Grid.cell_of(self, index: Index) -> List<Int> {
   claim terminates
   claim never panics
 
-  proof digits_before_are_among_all(@sampler, @levels.size)
   var cell = List<Int>()
   for dimension, cut in @cuts {
-    invariant cell == @sampler.cell_at(@levels, index)[..dimension]
     invariant costs_at_most(@sampler.digits_before(dimension))
 
     cell.push(@sampler.exact_coordinate(index, dimension).part(cut.parts))

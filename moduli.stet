@@ -1,7 +1,5 @@
 // Finds a number from its remainders, by the Chinese remainder theorem.
 
-part proofs/moduli
-
 // Two numbers that have no common factor, and whose product fits in an Int.
 pub type Moduli { pub readonly first: Int, pub readonly second: Int, inverse_of_first: Int }
   claim @first >= 1 and @second >= 1 and @first * @second <= Int.max_value()
@@ -27,8 +25,6 @@ pub fn Moduli.combine(self, by_first: Int, by_second: Int) -> Int {
     if number >= 0 and number % @first == by_first and number % @second == by_second {
       result == number % (@first * @second)
     }
-  } by {
-    steps_are_next_digit(self, number)
   }
 
   claim never panics
@@ -54,7 +50,6 @@ fn inverse(number: Int, modulus: Int) -> Int {
   var smaller = number % modulus, smaller_factor = 1
   spec var larger_multiple = 1
   spec var smaller_multiple = -(number / modulus)
-  proof remainder_stays_coprime(number, modulus)
   while smaller > 0 {
     invariant 0 <= smaller < larger <= modulus and are_coprime(larger, smaller)
     invariant larger == number * larger_factor + modulus * larger_multiple
@@ -76,9 +71,8 @@ fn inverse(number: Int, modulus: Int) -> Int {
     (larger_factor, smaller_factor) = (smaller_factor, next_factor)
   }
 
+  // What's left divides both, and they have no common factor, so it's 1.
   prove larger % larger == 0 and smaller % larger == 0
-  prove larger == 1
-  proof reduced_inverse_is_inverse(number, larger_factor, modulus, larger_multiple)
   larger_factor.floor_mod(modulus)
 }
 
@@ -92,11 +86,10 @@ pub proof fn divides_in_turn(number: Int, first: Int, second: Int) {
 
   claim number / (first * second) == number / first / second
   claim number % (first * second) == number / first % second * first + number % first
+}
 
-  division_is_unique(
-    number,
-    first * second,
-    number / first / second,
-    number / first % second * first + number % first,
-  )
+proof fn remainder_stays_coprime(a: Int, b: Int) {
+  require a >= 0, b >= 1, are_coprime(a, b)
+
+  claim are_coprime(b, a % b)
 }

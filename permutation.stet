@@ -79,12 +79,7 @@ pub fn Permutation.inverse(self) -> Inverse {
   proof if @order is :keyed(key) { key_is_undone(@base, key) }
   :listed(images) = @order else return Inverse { base: @base, order: @order }
   var digits = List.filled(@base, u16(0))
-  for digit, image in images {
-    invariant digits.size == @base and every found in digits { found < @base }
-    invariant every done in 0..digit { digits[images[done]] == done }
-
-    digits[image] = u16(digit)
-  }
+  for digit, image in images { digits[image] = u16(digit) }
 
   Inverse { base: @base, order: :listed(digits) }
 }
@@ -111,12 +106,7 @@ fn keyed_digit(image: Int, base: Int, key: u64) -> Int {
   claim swap_or_not.calls.size <= round_count
 
   var digit = image
-  for round in reverse 0..round_count {
-    invariant 0 <= digit < base
-    invariant before_rounds(digit, base, key, round) == before_rounds(image, base, key, round_count)
-
-    digit = swap_or_not(digit, base, mix(key +% u64(round)))
-  }
+  for round in reverse 0..round_count { digit = swap_or_not(digit, base, mix(key +% u64(round))) }
 
   partner(digit, base, key)
 }

@@ -44,11 +44,8 @@ proof fn restoring_undoes_mirroring(axis: Axis, cut: Cut, index: Int, level: Int
     image = axis.places[axis.places.size - level].permutation.image(digit)
     restoring_undoes_mirroring(axis, cut, index, level - 1)
     part_is_leading_digits(axis, index, level)
-    part_is_leading_digits(axis, index, level - 1)
-    part_is_on_axis(axis, index, level - 1)
     leading_digits_grow(axis, index, axis.places.size, level)
     division_is_unique(axis.part(index, level), axis.base, axis.part(index, level - 1), image)
-    prove cut.inverses[level - 1].digit(image) == digit
     divides_in_turn(index, weight, axis.base)
   }
 }

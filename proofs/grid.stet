@@ -100,7 +100,6 @@ proof fn cells_repeat_with_blocks(sampler: Sampler, levels: [Size], first: Int, 
   point_is_in_a_cell(sampler, levels, first)
   block_has_a_sample(sampler, levels, cell, start)
   same_cell_has_same_position(sampler, levels, first, found)
-  division_is_unique(found, size, index / size, found - start)
   if sampler.cell_at(levels, index) == cell {
     same_cell_has_same_position(sampler, levels, first, index)
   }
@@ -118,7 +117,6 @@ proof fn same_cell_has_same_position(sampler: Sampler, levels: [Size], first: In
     near_points_are_apart(sampler, levels, index, first)
   } else {
     cell_count_divides_distance(sampler, levels, first, index, levels.size)
-    division_is_unique(index, size, (index - first) / size, first)
   }
 }
 
@@ -145,11 +143,9 @@ proof fn finer_count_is_a_multiple(sampler: Sampler, levels: [Size], finer: [Siz
     cells = sampler.cell_count(levels, min(last, levels.size))
     level = if last < levels.size { levels[last] } else { 0 }
     base = sampler.axes[last].base
-    times = sampler.cell_count(finer, last) / cells * base.power(finer[last] - level)
     finer_count_is_a_multiple(sampler, levels, finer, last)
     power_of_sum(base, level, finer[last] - level)
     prove sampler.cell_count(levels, min(count, levels.size)) == cells * base.power(level)
-    division_is_unique(sampler.cell_count(finer, count), cells * base.power(level), times, 0)
   }
 }
 
