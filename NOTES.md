@@ -1,21 +1,23 @@
 # Notes
 
 ## Open questions about the spec
-None.
+- May a centered float be 1? The ticket "Give me floats that are never 0" asks for the float that's nearest to the center, but for the highest centers that's 1, which rules 4 and 11 forbid. I kept those rules, so such a center gives the highest float below 1. In 64 bits that's only for the fraction (2^53 - 1)/2^53, which gives 1 - 2^-53. In 32 bits it's for every center from 1 - 2^-25 up, about one sample in 33 million, and they give 1 - 2^-24.
 
 ## Rules that must always hold
 1. Cut each axis into equal parts numbering a power of its base, and every aligned block of as many samples as there are cells puts exactly one exact point in each, whatever random numbers I gave.
 2. Asking for an index directly gives me the same point as stepping to it.
 3. Each dimension has its own prime base, and my coordinate is the index's digits in that base, permuted and mirrored.
-4. A coordinate is never below 0 and never reaches 1, even as a float.
+4. A coordinate is never below 0 and never reaches 1, even as a float, centered or not.
 5. My random numbers are drawn once, when the sampler is made, and the same numbers give me the same points, in later versions too.
 6. A point costs me no more than dimensions times digits, however far along its index is.
 7. If I say truly how many random bits my numbers have, my points are scrambled as well as a 64-bit source would scramble them.
 8. A seed that I saved for a 64-bit source gives me the same points as before.
 9. A cell's samples are exactly the indexes whose exact points lie in it, each once and in order, whatever the scrambling.
 10. If I cut a cell further, by powers of the bases and within the digits, any run of as many of its samples as there are smaller cells puts one in each.
-11. A place within a cell is never below 0 and never reaches 1, even as a float.
+11. A place within a cell is never below 0 and never reaches 1, even as a float, centered or not.
 12. Once my grid is set up, each answer costs me no more than dimensions times digits, however many cells there are, however large the bases, and however far along the sample is.
+13. A centered float is always above 0.
+14. Of two coordinates in one dimension, the larger never has the smaller centered float.
 
 ## Other rules
 - If the source of random numbers fails, `Sampler.new` fails with the same failure.
