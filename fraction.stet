@@ -5,6 +5,11 @@ part proofs/fraction
 // An F64 holds every integer up to this one exactly.
 pub const largest_denominator = 1 << 53
 
+// A center that's multiplied by this still fits in an Int.
+const scale = 1 << 62
+
+const highest_f64_below_one = 1.0 - F64.epsilon() / 2.0
+
 // An exact number that's at least 0 and less than 1. It isn't reduced, so all the coordinates on
 // one axis have the same denominator, and can be compared by their numerators.
 pub data Fraction { numerator: Int, denominator: Int }
@@ -47,4 +52,33 @@ pub fn Fraction.to_f32(self) -> F32 {
   claim never panics
 
   F32(@part(1 << 24)) / 16_777_216.0
+}
+
+// A fraction stands for the step from its numerator to the next, and its center is the middle of
+// that. This returns the F64 that's nearest to the center, or the even one in a tie. It's never 0,
+// and where the nearest would be 1, it's the highest F64 below that.
+pub fn Fraction.to_centered_float(self) -> F64 {
+  claim 0.0 < result < 1.0
+  claim @is_near_center(result, 1e-15)
+  claim terminates
+  claim never panics
+  claim never allocates
+
+  // Below 1/2, an F64 has room for the numerator and the half, so only the division rounds.
+  if 2 * @numerator + 1 < @denominator { return (F64(@numerator) + 0.5) / F64(@denominator) }
+  min(F64(@scaled_center(scale)) / F64(scale), highest_f64_below_one)
+}
+
+// Returns the center times a power of 2, rounded to odd: if that isn't a whole number, it gives the
+// odd one next to it. As long as this has two bits more than a float does, it can't look like a tie
+// unless it is one, so converting it gives the same float as rounding just once would.
+fn Fraction.scaled_center(self, factor: i128) -> Int {
+  half = (2 * @numerator + 1) * (factor / 4)
+  Int(2 * (half / @denominator) + (half % @denominator).sign())
+}
+
+// Whether a float is off by no more than this share of the center. It's only for claims.
+spec fn Fraction.is_near_center(self, float: F64, tolerance: F64) -> Bool {
+  center = (2.0 * F64(@numerator) + 1.0) / (2.0 * F64(@denominator))
+  (float - center).abs() <= center * tolerance
 }
