@@ -5,10 +5,13 @@ part proofs/fraction
 // An F64 holds every integer up to this one exactly.
 pub const largest_denominator = 1 << 53
 
-// A center that's multiplied by this still fits in an Int.
+// Any center times `scale` fits in an Int. A tiny one, which is under 2^-32, would keep too few
+// bits that way, and has room for `tiny_scale`.
 const scale = 1 << 62
+const tiny_scale = 1 << 94
 
 const highest_f64_below_one = 1.0 - F64.epsilon() / 2.0
+const highest_f32_below_one = 1.0 - F32.epsilon() / 2.0
 
 // An exact number that's at least 0 and less than 1. It isn't reduced, so all the coordinates on
 // one axis have the same denominator, and can be compared by their numerators.
@@ -68,6 +71,21 @@ pub fn Fraction.to_centered_float(self) -> F64 {
   if 2 * @numerator + 1 < @denominator { return (F64(@numerator) + 0.5) / F64(@denominator) }
   min(F64(@scaled_center(scale)) / F64(scale), highest_f64_below_one)
 }
+
+// The same as `to_centered_float`, for an F32. Converting that F64 would round twice, which can
+// give another F32, or 1.
+pub fn Fraction.to_centered_f32(self) -> F32 {
+  claim 0.0 < result < 1.0
+  claim @is_near_center(result, 2e-7)
+  claim terminates
+  claim never panics
+  claim never allocates
+
+  if @has_tiny_center() { return F32(@scaled_center(tiny_scale)) / F32(tiny_scale) }
+  min(F32(@scaled_center(scale)) / F32(scale), highest_f32_below_one)
+}
+
+fn Fraction.has_tiny_center(self) -> Bool { i128(2 * @numerator + 1) << 31 < @denominator }
 
 // Returns the center times a power of 2, rounded to odd: if that isn't a whole number, it gives the
 // odd one next to it. As long as this has two bits more than a float does, it can't look like a tie

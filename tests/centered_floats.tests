@@ -12,6 +12,7 @@ test "the first plain point is 0, and its centered floats aren't" {
   sampler = plain()
   point = sampler.exact_point(0)
   expect point.map(x => x.to_centered_float()) == [two_to(-54), 8.99432546225715e-17, 2.097152e-16]
+  expect point.map(x => x.to_centered_f32()) == [F32(two_to(-54)), 8.994325e-17, 2.097152e-16]
   expect point.all(x => x.to_float() == 0.0 and x.to_f32() == 0.0)
 }
 
@@ -20,12 +21,12 @@ test "a place whose F32 is rounded down to 0 has centered floats above it" {
   grid = sampler.grid_for_sizes([1920, 1080])
   place = grid.exact_place_in(grid.samples([1902, 211]).index(15), 2)
   expect place == over(5_509_724, Int(5).pow(22)) and place.to_f32() == 0.0
-  expect place.to_centered_float() == 2.3109459509248e-9
+  expect place.to_centered_float() == 2.3109459509248e-9 and place.to_centered_f32() == 2.3109459e-9
 }
 
 test "a fraction isn't reduced before it's centered" {
   (fraction, center) = each((over(0, 1), 0.5), (over(3, 8), 0.4375), (over(6, 16), 0.40625))
-  expect fraction.to_centered_float() == center
+  expect fraction.to_centered_float() == center and fraction.to_centered_f32() == center
 }
 
 test "the half counts where an F64 has no room for it beside the numerator" {
@@ -42,6 +43,8 @@ test "the half counts where an F64 has no room for it beside the numerator" {
 test "a tie goes to the even float" {
   expect over(1 << 52, 1 << 53).to_centered_float() == 0.5
   expect over((1 << 52) + 1, 1 << 53).to_centered_float() == 0.5 + two_to(-52)
+  expect over(1 << 23, 1 << 24).to_centered_f32() == 0.5
+  expect over((1 << 23) + 1, 1 << 24).to_centered_f32() == 0.5 + two_to(-23)
 }
 
 test "centers on each side of a tie between F32s are rounded just once" {
@@ -49,6 +52,7 @@ test "centers on each side of a tie between F32s are rounded just once" {
   expect above == over((1 << 52) + (1 << 28), 1 << 53)
   below = over(above.numerator - 1, above.denominator)
   expect each(above, below).to_centered_float() == 0.5 + two_to(-25)
+  expect above.to_centered_f32() == 0.5 + two_to(-24) and below.to_centered_f32() == 0.5
 }
 
 test "the center whose nearest F64 is 1 gives the one below" {
@@ -57,10 +61,20 @@ test "the center whose nearest F64 is 1 gives the one below" {
   expect highest.to_centered_float() == 1.0 - two_to(-53)
 }
 
+test "so do the centers whose nearest F32 is 1, from the tie at 1 - 2^-25 up" {
+  denominator = each(1 << 24, (1 << 24) + 1, Int(3).pow(33), 1 << 53)
+  expect over(denominator - 1, denominator).to_centered_f32() == 1.0 - two_to(-24)
+}
+
 // A float of either width, and those next to it in that width.
 data Choice { below: F64, float: F64, above: F64, is_even: Bool }
 
 fn choice_of_f64(float: F64) -> Choice {
+  (below, above) = (float.nextafter(0.0), float.nextafter(2.0))
+  Choice { below, float, above, is_even: float.bits() % 2 == 0 }
+}
+
+fn choice_of_f32(float: F32) -> Choice {
   (below, above) = (float.nextafter(0.0), float.nextafter(2.0))
   Choice { below, float, above, is_even: float.bits() % 2 == 0 }
 }
@@ -83,6 +97,7 @@ fn Choice.is_right_for(self, fraction: Fraction) -> Bool {
 
 fn expect_right_floats(fraction: Fraction) {
   expect choice_of_f64(fraction.to_centered_float()).is_right_for(fraction)
+  expect choice_of_f32(fraction.to_centered_f32()).is_right_for(fraction)
 }
 
 // Checks the fractions on each side of a numerator, as far as there are any.
@@ -93,9 +108,16 @@ fn expect_right_floats_around(numerator: Int, denominator: Int) {
 }
 
 test "the check for the nearest float refuses both of its neighbors, even in a tie" {
-  fraction = each(over(0, 1), over(1, 7), over(1 << 52, 1 << 53), over((1 << 53) - 1, 1 << 53))
-  wide = fraction.to_centered_float()
-  expect not choice_of_f64(wide.nextafter(each(0.0, 1.0))).is_right_for(fraction)
+  fraction = each(
+    over(0, 1),
+    over(1, 7),
+    over(1 << 23, 1 << 24),
+    over(1 << 52, 1 << 53),
+    over((1 << 53) - 1, 1 << 53),
+  )
+  toward = each(F32(0.0), F32(1.0))
+  expect not choice_of_f64(fraction.to_centered_float().nextafter(toward)).is_right_for(fraction)
+  expect not choice_of_f32(fraction.to_centered_f32().nextafter(toward)).is_right_for(fraction)
 }
 
 test "any fraction's centered floats are the nearest" (fraction: Fraction) {
@@ -124,6 +146,20 @@ test "so are those at and between the powers of 2, and as close to 1" (seed: u64
       for numerator in [share, rng.below(share + 1), denominator - share] {
         expect_right_floats_around(numerator, denominator)
       }
+    }
+  }
+}
+
+// A center that's drawn at random is almost never close enough to a tie to be rounded wrongly.
+test "so are those that only just miss a tie between F32s" (seed: u64) {
+  var rng = random.new(seed)
+  for shift in 25..=77 {
+    // The tie is `odd` over 2^shift. This center is as close to it as its denominator allows.
+    odd = (1 << 24) + 2 * rng.below(1 << 23) + 1
+    numerator = rng.below(Int((i128(odd) << 53) >> shift))
+    denominator = Int((i128(2 * numerator + 1) << (shift - 1)) / odd)
+    for near in denominator..=min(denominator + 1, 1 << 53) {
+      expect_right_floats(over(numerator, near))
     }
   }
 }
