@@ -67,8 +67,9 @@ pub fn Fraction.to_centered_float(self) -> F64 {
   claim never panics
   claim never allocates
 
-  // Below 1/2, an F64 has room for the numerator and the half, so only the division rounds.
-  if 2 * @numerator + 1 < @denominator { return (F64(@numerator) + 0.5) / F64(@denominator) }
+  // Below 1/2, an F64 holds this number exactly, so only the first division rounds.
+  half_steps = 2 * @numerator + 1
+  if half_steps < @denominator { return F64(half_steps) / F64(@denominator) / 2.0 }
   min(F64(@scaled_center(scale)) / F64(scale), highest_f64_below_one)
 }
 
@@ -91,6 +92,14 @@ fn Fraction.has_tiny_center(self) -> Bool { i128(2 * @numerator + 1) << 31 < @de
 // odd one next to it. As long as this has two bits more than a float does, it can't look like a tie
 // unless it is one, so converting it gives the same float as rounding just once would.
 fn Fraction.scaled_center(self, factor: i128) -> Int {
+  proved require factor == scale or (factor == tiny_scale and @has_tiny_center())
+
+  spec error = result * 2 * @denominator - (2 * @numerator + 1) * factor
+  claim error == 0 or (result % 2 == 1 and error.abs() < 2 * @denominator)
+  claim 0 < result < scale
+  claim terminates
+  claim never panics
+
   half = (2 * @numerator + 1) * (factor / 4)
   Int(2 * (half / @denominator) + (half % @denominator).sign())
 }

@@ -13,7 +13,7 @@ part blocks, grid, cell, cell_cursor, proofs/blocks, proofs/grid
 
 import ./axis { Axis, Cut, Progress, part_is_on_axis, parts_nest, parts_repeat_slowly }
 import ./divisor { Divisor }
-import ./fraction
+import ./fraction { centered_floats_keep_order }
 import ./moduli { Moduli, are_coprime }
 import ./permutation { Inverse, Permutation }
 import ./primes
@@ -236,6 +236,26 @@ pub proof fn bases_are_what_callers_see(sampler: Sampler, index: Index) {
 
   prove range_list(0, count).map(dimension => sampler.base(dimension))
     == sampler.axes.map(axis => axis.base)
+}
+
+// Of two coordinates in one dimension, the larger never has the smaller centered float.
+pub proof fn centered_coordinates_keep_order(
+  sampler: Sampler,
+  a: Index,
+  b: Index,
+  dimension: Size,
+) {
+  require dimension < sampler.dimensions()
+
+  spec low = sampler.exact_coordinate(a, dimension)
+  spec high = sampler.exact_coordinate(b, dimension)
+  claim low.denominator == high.denominator
+  claim if low.numerator <= high.numerator {
+    low.to_centered_float() <= high.to_centered_float()
+      and low.to_centered_f32() <= high.to_centered_f32()
+  }
+
+  if low.numerator <= high.numerator { centered_floats_keep_order(low, high) }
 }
 
 // The claims are written in terms of these definitions, which are never compiled.

@@ -22,3 +22,102 @@ proof fn closest_stay_below_one(gap: Int) {
   // With each gap as a constant, the division is worked out and not just bounded.
   claim F64(largest_denominator - gap - 1) / F64(largest_denominator - gap) < 1.0
 }
+
+// Of two fractions with one denominator, the larger never has the smaller centered float.
+pub proof fn centered_floats_keep_order(low: Fraction, high: Fraction) {
+  require low.denominator == high.denominator, low.numerator <= high.numerator
+
+  claim low.to_centered_float() <= high.to_centered_float()
+  claim low.to_centered_f32() <= high.to_centered_f32()
+
+  centered_f64s_keep_order(low, high)
+  centered_f32s_keep_order(low, high)
+}
+
+// Each width has two ways to work out a float. Both keep the order, and so does the change from one
+// to the other, which is at a center that's a float itself.
+
+proof fn centered_f64s_keep_order(low: Fraction, high: Fraction) {
+  require low.denominator == high.denominator, low.numerator <= high.numerator
+
+  claim low.to_centered_float() <= high.to_centered_float()
+
+  if 2 * high.numerator + 1 < high.denominator {
+    quotients_keep_order(2 * low.numerator + 1, 2 * high.numerator + 1, high.denominator)
+  } else if 2 * low.numerator + 1 < low.denominator {
+    f64s_meet_at_half(low)
+    f64s_meet_at_half(high)
+  } else {
+    scaled_centers_keep_order(low, high, scale)
+    scaled_floats_keep_order(low.scaled_center(scale), high.scaled_center(scale))
+  }
+}
+
+proof fn centered_f32s_keep_order(low: Fraction, high: Fraction) {
+  require low.denominator == high.denominator, low.numerator <= high.numerator
+
+  claim low.to_centered_f32() <= high.to_centered_f32()
+
+  if high.has_tiny_center() {
+    scaled_centers_keep_order(low, high, tiny_scale)
+    scaled_floats_keep_order(low.scaled_center(tiny_scale), high.scaled_center(tiny_scale))
+  } else if low.has_tiny_center() {
+    f32s_meet_at_tiny(low)
+    f32s_meet_at_tiny(high)
+  } else {
+    scaled_centers_keep_order(low, high, scale)
+    scaled_floats_keep_order(low.scaled_center(scale), high.scaled_center(scale))
+  }
+}
+
+proof fn quotients_keep_order(low: Int, high: Int, denominator: Int) {
+  require 0 < low <= high < denominator <= largest_denominator
+
+  claim F64(low) / F64(denominator) / 2.0 <= F64(high) / F64(denominator) / 2.0
+}
+
+proof fn scaled_floats_keep_order(low: Int, high: Int) {
+  require 0 < low <= high < scale
+
+  claim F64(low) / F64(scale) <= F64(high) / F64(scale)
+  claim F32(low) / F32(scale) <= F32(high) / F32(scale)
+  claim F32(low) / F32(tiny_scale) <= F32(high) / F32(tiny_scale)
+}
+
+proof fn scaled_centers_keep_order(low: Fraction, high: Fraction, factor: i128) {
+  require low.denominator == high.denominator, low.numerator <= high.numerator
+  require factor == scale or (factor == tiny_scale and high.has_tiny_center())
+
+  claim low.scaled_center(factor) <= high.scaled_center(factor)
+}
+
+proof fn f64s_meet_at_half(fraction: Fraction) {
+  claim if 2 * fraction.numerator + 1 < fraction.denominator {
+    fraction.to_centered_float() <= 0.5
+  } else {
+    fraction.to_centered_float() >= 0.5
+  }
+
+  if 2 * fraction.numerator + 1 < fraction.denominator {
+    prove F64(2 * fraction.numerator + 1) / F64(fraction.denominator) <= 1.0
+  } else {
+    prove 1 << 61 <= fraction.scaled_center(scale) <= scale
+    prove F64(fraction.scaled_center(scale)) / F64(scale) >= 0.5
+  }
+}
+
+proof fn f32s_meet_at_tiny(fraction: Fraction) {
+  claim if fraction.has_tiny_center() {
+    fraction.to_centered_f32() <= 1.0 / 4_294_967_296.0
+  } else {
+    fraction.to_centered_f32() >= 1.0 / 4_294_967_296.0
+  }
+
+  if fraction.has_tiny_center() {
+    prove 1 <= fraction.scaled_center(tiny_scale) <= scale
+    prove F32(fraction.scaled_center(tiny_scale)) / F32(tiny_scale) <= 1.0 / 4_294_967_296.0
+  } else {
+    prove 1 << 30 <= fraction.scaled_center(scale) <= scale
+    prove F32(fraction.scaled_center(scale)) / F32(scale) >= 1.0 / 4_294_967_296.0
+  }
+}
