@@ -69,6 +69,29 @@ fn check_every_pixel() {
   if counts.sum() != 8_294_400 { panic("a sample is outside its pixel") }
 }
 
+// A renderer takes the logarithm of each of these, 16 times a pixel.
+fn check_centered_image() {
+  var rng = random.new(2027)
+  sampler = Sampler.new(3, () => rng.next())
+  grid = sampler.grid_for_sizes([1920, 1080])
+  counts = cores.map(List.filled_by(1920, x => x), x => {
+    var count = 0
+    for y in 0..1080 {
+      samples = grid.samples([x, y])
+      for number in 0..16 {
+        place = grid.exact_place_in(samples.index(number), 2)
+        if 0.0 < place.to_centered_float() < 1.0 and 0.0 < place.to_centered_f32() < 1.0 {
+          count += 1
+        }
+      }
+    }
+
+    count
+  })
+
+  if counts.sum() != 33_177_600 { panic("a centered float is 0 or 1") }
+}
+
 fn check_cell_of_last_dimension() {
   sampler = Sampler.new(200_000, () => u64.max_value())
   var levels = List.filled(200_000, Size(0)), cell = List.filled(200_000, 0)
@@ -87,5 +110,6 @@ fn main() {
   check_many_dimensions()
   check_large_grid()
   check_every_pixel()
+  check_centered_image()
   check_cell_of_last_dimension()
 }
