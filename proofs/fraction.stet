@@ -1,7 +1,9 @@
-// Why a fraction's F64 is below 1. The highest fraction is 1 - 2^-53, and the prover allows for a
-// little more rounding than that, so the last few denominators are worked out one by one.
+// Why a fraction's F64 is below 1, and why centered floats keep their order.
 
 part of fraction
+
+// The highest fraction is 1 - 2^-53, and the prover allows for a little more rounding than that, so
+// the last few denominators are worked out one by one.
 
 // No fraction with this denominator rounds to more than its highest one does.
 proof fn highest_stays_below_one(denominator: Int) {
@@ -45,10 +47,10 @@ proof fn centered_f64s_keep_order(low: Fraction, high: Fraction) {
   if 2 * high.numerator + 1 < high.denominator {
     quotients_keep_order(2 * low.numerator + 1, 2 * high.numerator + 1, high.denominator)
   } else if 2 * low.numerator + 1 < low.denominator {
+    // 1/2 is between the two floats.
     f64s_meet_at_half(low)
     f64s_meet_at_half(high)
   } else {
-    scaled_centers_keep_order(low, high, scale)
     scaled_floats_keep_order(low.scaled_center(scale), high.scaled_center(scale))
   }
 }
@@ -59,13 +61,11 @@ proof fn centered_f32s_keep_order(low: Fraction, high: Fraction) {
   claim low.to_centered_f32() <= high.to_centered_f32()
 
   if high.has_tiny_center() {
-    scaled_centers_keep_order(low, high, tiny_scale)
     scaled_floats_keep_order(low.scaled_center(tiny_scale), high.scaled_center(tiny_scale))
   } else if low.has_tiny_center() {
     f32s_meet_at_tiny(low)
     f32s_meet_at_tiny(high)
   } else {
-    scaled_centers_keep_order(low, high, scale)
     scaled_floats_keep_order(low.scaled_center(scale), high.scaled_center(scale))
   }
 }
@@ -84,13 +84,6 @@ proof fn scaled_floats_keep_order(low: Int, high: Int) {
   claim F32(low) / F32(tiny_scale) <= F32(high) / F32(tiny_scale)
 }
 
-proof fn scaled_centers_keep_order(low: Fraction, high: Fraction, factor: i128) {
-  require low.denominator == high.denominator, low.numerator <= high.numerator
-  require factor == scale or (factor == tiny_scale and high.has_tiny_center())
-
-  claim low.scaled_center(factor) <= high.scaled_center(factor)
-}
-
 proof fn f64s_meet_at_half(fraction: Fraction) {
   claim if 2 * fraction.numerator + 1 < fraction.denominator {
     fraction.to_centered_float() <= 0.5
@@ -102,7 +95,6 @@ proof fn f64s_meet_at_half(fraction: Fraction) {
     prove F64(2 * fraction.numerator + 1) / F64(fraction.denominator) <= 1.0
   } else {
     prove 1 << 61 <= fraction.scaled_center(scale) <= scale
-    prove F64(fraction.scaled_center(scale)) / F64(scale) >= 0.5
   }
 }
 
@@ -113,11 +105,5 @@ proof fn f32s_meet_at_tiny(fraction: Fraction) {
     fraction.to_centered_f32() >= 1.0 / 4_294_967_296.0
   }
 
-  if fraction.has_tiny_center() {
-    prove 1 <= fraction.scaled_center(tiny_scale) <= scale
-    prove F32(fraction.scaled_center(tiny_scale)) / F32(tiny_scale) <= 1.0 / 4_294_967_296.0
-  } else {
-    prove 1 << 30 <= fraction.scaled_center(scale) <= scale
-    prove F32(fraction.scaled_center(scale)) / F32(scale) >= 1.0 / 4_294_967_296.0
-  }
+  if not fraction.has_tiny_center() { prove 1 << 30 <= fraction.scaled_center(scale) <= scale }
 }
