@@ -30,3 +30,50 @@ The rules about points, cells, places and floats match their claims. I corrected
 - It limited every "division by the base", but the claims count only the one that splits off a digit. `Axis.mirror` still proved with a second, plain division for each digit.
 - The two bounds of 2e-7 read alike, though the one for `to_f32` is a distance, and the centered one is a share of the value.
 - The caller's bugs left out a level over 2^56. It isn't a `Size`, so it panics in the caller's conversion, before `block_size` can refuse it as too fine. No real grid has such a level, so I don't count it as a bug.
+
+## 2027-01-06, of 8c5136e
+**One bug was found.** The review above compared answers with a model, so this one measured how evenly the points spread, and tried other generators and builds. It didn't go through what README.md calls proved.
+
+### Bug: in some high dimensions, the points clump far more than random samples do
+**Input.** Count how many of the first 30,000 points fall in each tenth of dimension 9,112:
+
+```stet
+var rng = random.new(2027)
+sampler = Sampler.new(10_000, () => rng.next())
+var counts = List.filled(10, 0)
+for index in 0..30_000 { counts[sampler.exact_coordinate(index, 9_112).part(10)] += 1 }
+```
+
+**Right answer.** About 3,000 in each, and no more scattered than random samples, whose counts have a standard deviation of 52. SPEC.md says that "Random samples clump, and Halton points cover a unit cube more evenly", and README.md says that they do so "in any number of dimensions". In 1,000 runs, random samples gave counts from 2,796 to 3,185, and true shuffles of that base's 94,483 digits gave 2,850 to 3,170.
+
+**What it did.** The counts were 2,363, 2,680, 3,138, 3,626, 3,709, 3,634, 3,269, 2,900, 2,453 and 2,228. The last is 15 standard deviations low.
+
+That was the worst of 1,000 dimensions, but it isn't the only one. Each row below covers a sampler's last 1,000 dimensions, from index 0. A dimension is "clumped" if random samples would be as uneven less than once in a million runs (the tenths' chi-square is over 44.81). I ran random samples beside each dimension, and none were clumped. The last column is the root-mean-square error of a dimension's mean coordinate, where that of random samples is 1.
+
+| Seed | Dimensions | Points | Clumped, of 1,000 | Error |
+|-|-|-|-|-|
+| 2027 | 5,000 | 16,000 | 1 | 0.8 |
+| 2027 | 10,000 | 30,000 | 6 | 1.0 |
+| 2027 | 50,000 | 100,000 | 25 | 1.2 |
+| 2027 | 200,000 | 1,000 | 0 | 1.0 |
+| 2027 | 200,000 | 100,000 | 47 | 1.9 |
+| 2027 | 200,000 | 1,000,000 | 52 | 4.0 |
+| 1 | 200,000 | 1,000,000 | 43 | 2.3 |
+| 2 | 200,000 | 1,000,000 | 51 | 1.8 |
+| 2027 | 1,000,000 | 1,000,000 | 170 | 3.1 |
+
+It gives wrong estimates with no warning. With the seed 2027, the first million coordinates of dimension 199,203 average 0.4780, where random samples give 0.5000, give or take 0.0003.
+
+I saw no clumping in the dimensions 528 to 1,527, with 100, 2,000 or 100,000 points, nor in 49,800 to 49,999 with 5 million. Every clumped run had fewer points than its dimension's base, so the proved rule about blocks doesn't cover it.
+
+### What else I tried
+I added the package to a separate program, and saw nothing wrong in these:
+- README.md's three examples, as they're written, and the demo.
+- A native, a development, a JavaScript and a WebAssembly build. They gave the same hashes of all four floats and `part`, for points and cursors in 1,030 dimensions, the last samples of 2,000 pixels, and 5,800 fractions beside a tie in 32 bits.
+- A sampler that's a constant, a copy of a cursor, changing the levels and the cell after passing them, and editing a fraction so that it isn't valid, which panics.
+- Six functions of a caller's own with `claim never panics`, on points, cursors, grids and centered floats. All were proved.
+- Six linear congruential generators of 31 to 64 bits, with 1,000 seeds each. Four gave nearly as many different points as seeds, and the other two are below.
+
+### For the owner to decide
+1. **Mending the bug would change saved points.** NOTES.md's rules 5 and 8 say that a seed gives the same points in later versions, and that includes the clumped ones.
+2. **A generator whose lowest bits are weak loses most of its seed, even with a count.** Take `x = (1103515245 * x + 12345) % 2^31`, with `random_bits: 31`. Its 1,000 seeds gave just 4 scramblings of dimension 0. The seeds 100, 200 and 300 all give 4278419646001971/2^53 at index 7, so comparing them would show no error there. `x = (2806196910506780709 * x + 1) % 2^63`, with a count of 63, gave just 2. I don't count it as a bug, since an earlier ticket set the order of the bits, and those bits aren't truly random. But a user could well give these counts, and README.md has no warning.
