@@ -8,16 +8,17 @@
 2. Asking for an index directly gives me the same point as stepping to it.
 3. Each dimension has its own prime base, and my coordinate is the index's digits in that base, permuted and mirrored.
 4. A coordinate is never below 0 and never reaches 1, even as a float, centered or not.
-5. My random numbers are drawn once, when the sampler is made, and the same numbers give me the same points, in later versions too.
+5. My random numbers are drawn once, when the sampler is made, and the same numbers give me the same points, in later versions too. The one exception is that the dimensions from 1,028 on changed in January 2027.
 6. A point costs me no more than dimensions times digits, however far along its index is.
 7. If I say truly how many random bits my numbers have, my points are scrambled as well as a 64-bit source would scramble them.
-8. A seed that I saved for a 64-bit source gives me the same points as before.
+8. A seed that I saved gives me the same points as before in the first 1,028 dimensions, with any type of source and count of bits.
 9. A cell's samples are exactly the indexes whose exact points lie in it, each once and in order, whatever the scrambling.
 10. If I cut a cell further, by powers of the bases and within the digits, any run of as many of its samples as there are smaller cells puts one in each.
 11. A place within a cell is never below 0 and never reaches 1, even as a float, centered or not.
 12. Once my grid is set up, each answer costs me no more than dimensions times digits, however many cells there are, however large the bases, and however far along the sample is.
 13. A centered float is always above 0.
 14. Of two coordinates in one dimension, the larger never has the smaller centered float.
+15. With good random numbers, no dimension's points clump more than random samples would. A run of consecutive points spreads as evenly as if its digits had been truly shuffled, however large the base and wherever the run starts.
 
 ## Other rules
 - If the source of random numbers fails, `Sampler.new` fails with the same failure.

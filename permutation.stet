@@ -9,9 +9,10 @@ part proofs/permutation
 // squared. Those up to this base cover 1,028 dimensions, in about 32 MB.
 const largest_table = 1 << 13
 
-// Two digits stay the same distance apart only if they swap in all the same rounds, which is a
-// chance of about 2^-16.
-const round_count = 16
+// Two digits keep their distance only while they share a row, and each round along the columns
+// parts them but for a chance of 1 in the number of rows. After 6 of those, that's about base^-3,
+// which is far below the 1 / base that a true shuffle has.
+const round_count = 12
 
 type Order = listed(List<u16>) | keyed(u64)
 
@@ -35,12 +36,12 @@ pub fn Permutation.draw<E>(base: Int, next_random: fn() -> u64 fails E) -> Permu
 
 // Returns the digit that takes the place of `digit`.
 pub fn Permutation.apply(self, digit: Int) -> Int {
-  require 0 <= digit < @base
+  proved require 0 <= digit < @base  // A guard would slow every read of a table.
 
   claim result == @image(digit)
 
   // The number of rounds doesn't grow with the base or the digit.
-  claim swap_or_not.calls.size <= 16
+  claim Sheet.reflect.calls.size <= 12
   claim terminates
 
   match @order {
@@ -49,19 +50,19 @@ pub fn Permutation.apply(self, digit: Int) -> Int {
   }
 }
 
-// Follows one digit through the swap-or-not shuffle of Hoang, Morris and Rogaway (2012), which
-// needs no table.
+// Follows one digit through a shuffle that needs no table. It's a Feistel network, which writes the
+// digits in a rough square, and then reflects every row and every column in turn.
 fn keyed_image(digit: Int, base: Int, key: u64) -> Int {
   require 0 <= digit < base
 
-  claim result == after_rounds(digit, base, key, round_count)
-  claim swap_or_not.calls.size <= round_count
+  claim result == shuffled(digit, base, key)
+  claim Sheet.reflect.calls.size <= round_count
 
-  // A digit could sit out every round, so this first step makes each image equally likely.
-  var image = partner(digit, base, key)
-  for round in 0..round_count { image = swap_or_not(image, base, mix(key +% u64(round))) }
+  sheet = Sheet.new(base)
+  var spot = sheet.spot_of(digit)
+  for round in 0..round_count { spot = sheet.reflect(spot, key, round) }
 
-  image
+  sheet.digit_at(spot)
 }
 
 // A permutation that's run backward. A sampler doesn't keep these, since their tables would double
@@ -89,7 +90,7 @@ pub fn Inverse.apply(self, image: Int) -> Int {
   require 0 <= image < @base
 
   claim result == @digit(image)
-  claim swap_or_not.calls.size <= 16
+  claim Sheet.reflect.calls.size <= 12
   claim terminates
 
   match @order {
@@ -98,42 +99,86 @@ pub fn Inverse.apply(self, image: Int) -> Int {
   }
 }
 
-// Each of `keyed_image`'s steps undoes itself, so this takes them in the opposite order.
+// Each of `keyed_image`'s rounds undoes itself, so this takes them in the opposite order.
 fn keyed_digit(image: Int, base: Int, key: u64) -> Int {
   require 0 <= image < base
 
-  claim result == before_rounds(image, base, key, round_count)
-  claim swap_or_not.calls.size <= round_count
+  claim result == unshuffled(image, base, key)
+  claim Sheet.reflect.calls.size <= round_count
 
-  var digit = image
-  for round in reverse 0..round_count { digit = swap_or_not(digit, base, mix(key +% u64(round))) }
+  sheet = Sheet.new(base)
+  var spot = sheet.spot_of(image)
+  for round in reverse 0..round_count {
+    invariant sheet.has(spot)
+    invariant sheet.before_rounds(spot, key, round)
+      == sheet.before_rounds(sheet.spot_of(image), key, round_count)
 
-  partner(digit, base, key)
+    spot = sheet.reflect(spot, key, round)
+  }
+
+  sheet.digit_at(spot)
 }
 
-// Pairs up the digits, and tosses a coin for each pair to decide whether its two trade places.
-fn swap_or_not(digit: Int, base: Int, key: u64) -> Int {
-  require 0 <= digit < base
+// A base's digits, written in rows. Those that are left over begin one more row, so the first
+// `left_over` columns are one longer than the rest.
+type Sheet { base: Int, width: Int, full_rows: Int, left_over: Int }
+  claim @full_rows >= 0 and 0 <= @left_over < @width
+  claim @full_rows * @width + @left_over == @base
 
-  claim 0 <= result < base
+data Spot { row: Int, column: Int }
 
-  other = partner(digit, base, key)
+// The width is a power of two that's near the base's square root.
+fn Sheet.new(base: Int) -> Sheet {
+  require base >= 1
 
-  // Both digits of a pair have to see the same coin.
-  coin = Int(mix(key ^ u64(max(digit, other))) >> 63)
+  claim result.base == base
 
-  // An `if` here would be mispredicted half the time.
-  digit + coin * (other - digit)
+  width = 1 << (base.bit_width() / 2)
+  Sheet { base, width, full_rows: base / width, left_over: base % width }
 }
 
-// Returns the digit that adds up with this one, modulo the base, to a total that the key chooses.
-fn partner(digit: Int, base: Int, key: u64) -> Int {
-  require 0 <= digit < base
+fn Sheet.spot_of(self, digit: Int) -> Spot {
+  require 0 <= digit < @base
 
-  claim 0 <= result < base
+  claim @has(result)
 
-  total = scale(key, base)
-  total - digit + Int(digit > total) * base
+  Spot { row: digit / @width, column: digit % @width }
+}
+
+fn Sheet.digit_at(self, spot: Spot) -> Int {
+  proved require @has(spot)
+
+  claim 0 <= result < @base
+
+  spot.row * @width + spot.column
+}
+
+// Moves a spot along its row in an even round, and along its column in an odd one. Each row and
+// column has its own key, so digits that don't share one move independently.
+fn Sheet.reflect(self, spot: Spot, key: u64, round: Int) -> Spot {
+  require round >= 0
+  proved require @has(spot)
+
+  claim @has(result)
+
+  round_key = mix(key +% u64(round))
+  if round % 2 == 0 {
+    size = if spot.row < @full_rows { @width } else { @left_over }
+    Spot { ..spot, column: partner(spot.column, size, mix(round_key ^ u64(spot.row))) }
+  } else {
+    size = @full_rows + Int(spot.column < @left_over)
+    Spot { ..spot, row: partner(spot.row, size, mix(round_key ^ u64(spot.column))) }
+  }
+}
+
+// Returns the position that adds up with this one, modulo `size`, to a total that the key chooses.
+fn partner(position: Int, size: Int, key: u64) -> Int {
+  require 0 <= position < size
+
+  claim 0 <= result < size
+
+  total = scale(key, size)
+  total - position + Int(position > total) * size
 }
 
 // Makes each bit of the result depend on every bit of the input. This is SplitMix64's finalizer.
@@ -170,17 +215,33 @@ pub spec fn Permutation.image(self, digit: Int) -> Int {
   if not (0 <= digit < @base) { return 0 }
   match @order {
     :listed(images) => Int(images[digit])
-    :keyed(key) => after_rounds(digit, @base, key, round_count)
+    :keyed(key) => shuffled(digit, @base, key)
   }
 }
 
-spec fn after_rounds(digit: Int, base: Int, key: u64, rounds: Int) -> Int {
-  require 0 <= digit < base <= Int.max_value(), 0 <= rounds <= round_count
+spec fn Sheet.has(self, spot: Spot) -> Bool {
+  0 <= spot.row <= @full_rows
+    and 0 <= spot.column < @width
+    and (spot.row < @full_rows or spot.column < @left_over)
+}
+
+spec fn shuffled(digit: Int, base: Int, key: u64) -> Int {
+  require 0 <= digit < base <= Int.max_value()
 
   claim 0 <= result < base
 
-  if rounds == 0 { return partner(digit, base, key) }
-  swap_or_not(after_rounds(digit, base, key, rounds - 1), base, mix(key +% u64(rounds - 1)))
+  sheet = Sheet.new(base)
+  sheet.digit_at(sheet.after_rounds(sheet.spot_of(digit), key, round_count))
+}
+
+spec fn Sheet.after_rounds(self, spot: Spot, key: u64, rounds: Int) -> Spot {
+  require @has(spot), 0 <= rounds <= round_count
+  decreases rounds
+
+  claim @has(result)
+
+  if rounds == 0 { return spot }
+  @reflect(@after_rounds(spot, key, rounds - 1), key, rounds - 1)
 }
 
 // What an inverse's `apply` returns.
@@ -192,18 +253,27 @@ pub spec fn Inverse.digit(self, image: Int) -> Int {
   if not (0 <= image < @base) { return 0 }
   match @order {
     :listed(digits) => Int(digits[image])
-    :keyed(key) => before_rounds(image, @base, key, round_count)
+    :keyed(key) => unshuffled(image, @base, key)
   }
 }
 
-spec fn before_rounds(image: Int, base: Int, key: u64, rounds: Int) -> Int {
-  require 0 <= image < base <= Int.max_value(), 0 <= rounds <= round_count
-  decreases rounds
+spec fn unshuffled(image: Int, base: Int, key: u64) -> Int {
+  require 0 <= image < base <= Int.max_value()
 
   claim 0 <= result < base
 
-  if rounds == 0 { return partner(image, base, key) }
-  before_rounds(swap_or_not(image, base, mix(key +% u64(rounds - 1))), base, key, rounds - 1)
+  sheet = Sheet.new(base)
+  sheet.digit_at(sheet.before_rounds(sheet.spot_of(image), key, round_count))
+}
+
+spec fn Sheet.before_rounds(self, spot: Spot, key: u64, rounds: Int) -> Spot {
+  require @has(spot), 0 <= rounds <= round_count
+  decreases rounds
+
+  claim @has(result)
+
+  if rounds == 0 { return spot }
+  @before_rounds(@reflect(spot, key, rounds - 1), key, rounds - 1)
 }
 
 pub spec fn Inverse.undoes(self, permutation: Permutation) -> Bool {
@@ -217,7 +287,5 @@ pub proof fn keeps_digits_apart(permutation: Permutation, a: Int, b: Int) {
 
   claim permutation.image(a) != permutation.image(b)
 
-  if permutation.order is :keyed(key) {
-    rounds_keep_apart(a, b, permutation.base, key, round_count)
-  }
+  if permutation.order is :keyed(key) { key_is_undone(permutation.base, key) }
 }

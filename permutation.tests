@@ -85,12 +85,20 @@ fn plain_mix(bits: u64) -> u64 {
   second ^ (second >> 31)
 }
 
+// A row is `width` digits in turn, and a column is every `width`th digit.
 fn plain_keyed_image(digit: Int, base: Int, key: u64) -> Int {
-  var image = (plain_scale(key, base) - digit).floor_mod(base)
-  for round in 0..16 {
-    round_key = plain_mix(key +% u64(round))
-    other = (plain_scale(round_key, base) - image).floor_mod(base)
-    if plain_mix(round_key ^ u64(max(image, other))) >= 0x8000_0000_0000_0000 { image = other }
+  var width = 1, image = digit
+  while 2 * width * width <= base { width *= 2 }
+  for round in 0..12 {
+    (line, first, stride, end) = if round % 2 == 0 {
+      (image / width, image.round_down(width), 1, min(image.round_down(width) + width, base))
+    } else {
+      (image % width, image % width, width, base)
+    }
+
+    size = (end - first).ceil_div(stride)
+    total = plain_scale(plain_mix(plain_mix(key +% u64(round)) ^ u64(line)), size)
+    image = first + (total - (image - first) / stride).floor_mod(size) * stride
   }
 
   image
@@ -110,6 +118,15 @@ test "a large base takes one number as its key" (base: KeyedBase, seed: u64) {
   expect rng.next() == plain_rng.next()
   for digit in [0, rng.below(base), base - 1] {
     expect permutation.apply(digit) == plain_keyed_image(digit, base, key)
+  }
+}
+
+test "the last row is shuffled and given back, whether it's missing, short or nearly full" {
+  base = (1 << each(14, 15, 52)) + each(-1, 0, 1)
+  permutation = Permutation.draw(base, () => u64(2027))
+  for digit in base - 300..base {
+    expect permutation.apply(digit) == plain_keyed_image(digit, base, 2027)
+    expect permutation.inverse().apply(permutation.apply(digit)) == digit
   }
 }
 

@@ -95,7 +95,7 @@ fn check_centered_image() {
 fn check_cell_of_last_dimension() {
   sampler = Sampler.new(200_000, () => u64.max_value())
   var levels = List.filled(200_000, Size(0)), cell = List.filled(200_000, 0)
-  (levels[199_999], cell[199_999]) = (2, 7_240_814_585_372)
+  (levels[199_999], cell[199_999]) = (2, 7_121_297_180_553)
   grid = sampler.grid(levels)
   samples = grid.samples(cell)
   if samples.index(0) != 123_456_789_012 { panic("the cell has another first sample") }

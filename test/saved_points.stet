@@ -42,11 +42,11 @@ fn main() {
     panic("a seed gives other tables than it did")
   }
 
-  if checksum_of_permutations(sampler, 1028, 1040) != 1687432565346385552 {
+  if checksum_of_permutations(sampler, 1028, 1040) != 1459283465784683635 {
     panic("a seed gives other keyed permutations than it did")
   }
 
-  if checksum_of_point(sampler, Int.max_value()) != 257485357330950744 {
+  if checksum_of_point(sampler, Int.max_value()) != 697762797483539666 {
     panic("a seed gives another last point than it did")
   }
 

@@ -26,8 +26,8 @@ test "a seed gives the exact points that it always has, on both sides of the las
   expect numerators(sampler, 50) == [18556556531711, 114545215499969, 58616187378248]
   expect numerators(sampler, 500) == [88728534866525, 109416734533581, 9597373449591]
   expect numerators(sampler, 1027) == [1400524547777466, 2835503965896427, 3970971666003889]
-  expect numerators(sampler, 1028) == [3722189983316532, 2653732289416666, 876941935226964]
-  expect numerators(sampler, 1029) == [737497211329603, 1094349835034682, 2960553564354305]
+  expect numerators(sampler, 1028) == [1367014572418484, 2018202354551870, 2359355114313848]
+  expect numerators(sampler, 1029) == [3480666054628942, 1503287484107538, 969312204721926]
 }
 
 // A caller may go on to use the same generator, as for a second sampler.
