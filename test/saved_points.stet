@@ -1,7 +1,7 @@
 // Pins the points that a seed gives, in more dimensions than tests/saved_points.tests can. A user
 // may have kept just a seed and an index, so if a checksum moves, mend the code and not the number.
 
-import halton { Sampler }
+import halton { Fraction, Sampler }
 import random
 
 const dimension_count = 200_000
@@ -35,7 +35,27 @@ fn checksum_of_point(sampler: Sampler, index: Int) -> Int {
   checksum
 }
 
+// Each table and key takes the same numbers from the source, however many dimensions follow it.
+fn check_numbers_taken(dimensions: Size, expected: Int) {
+  var rng = random.new(2027), taken = 0
+  sampler = Sampler.new(dimensions, () => {
+    taken += 1
+    rng.next()
+  })
+
+  if taken != expected { panic("{dimensions} dimensions took {taken} random numbers") }
+
+  point = sampler.exact_point(1_000_000)
+  if point[0] != (Fraction { numerator: 8008597133587842, denominator: 1 << 53 })
+      or point[1027] != (Fraction { numerator: 2835503965896427, denominator: Int(8191).pow(4) }) {
+    panic("a seed gives another point than it did")
+  }
+}
+
 fn main() {
+  check_numbers_taken(1028, 15_825_971)
+  check_numbers_taken(dimension_count, 16_241_700)
+
   var rng = random.new(2027)
   sampler = Sampler.new(dimension_count, () => rng.next())
   if checksum_of_permutations(sampler, 0, 1028) != 2225115488066265380 {
