@@ -10,7 +10,7 @@
 4. A coordinate is never below 0 and never reaches 1, even as a float, centered or not.
 5. My random numbers are drawn once, when the sampler is made, and the same numbers give me the same points, in later versions too. The one exception is that the dimensions from 1,028 on changed in January 2027.
 6. A point costs me no more than dimensions times digits, however far along its index is.
-7. If I say truly how many random bits my numbers have, my points are scrambled as well as a 64-bit source would scramble them.
+7. If every bit that I count is random, the lowest too, my points are scrambled as well as a 64-bit source would scramble them.
 8. A seed that I saved gives me the same points as before in the first 1,028 dimensions, with any type of source and count of bits.
 9. A cell's samples are exactly the indexes whose exact points lie in it, each once and in order, whatever the scrambling.
 10. If I cut a cell further, by powers of the bases and within the digits, any run of as many of its samples as there are smaller cells puts one in each.

@@ -39,6 +39,9 @@ pub type Sampler { axes: List<Axis> }
 // Without it, all of the type's bits have to be random. Values can't show that they aren't, so give
 // it if a u64 holds fewer than 64, or different seeds may give the same points.
 //
+// Every bit that's counted has to be random, the lowest too, and a linear congruential generator's
+// often aren't. Give just its highest bits, shifted down, or use it to seed a better generator.
+//
 // The dimensions are drawn in order, so asking for more of them doesn't change the earlier ones.
 // It uses no port, so nothing but `next_random` can decide the points.
 pub fn Sampler.new<N: Unsigned, E>(
