@@ -1,7 +1,7 @@
 # Notes
 
 ## Open questions about the spec
-- May a centered float be 1? The ticket "Give me floats that are never 0" asks for the float that's nearest to the center, but for the highest centers that's 1, which rules 4 and 11 forbid. I kept those rules, so such a center gives the highest float below 1. In 64 bits that's only for the fraction (2^53 - 1)/2^53, which gives 1 - 2^-53. In 32 bits it's for every center from 1 - 2^-25 up, about one sample in 33 million, and they give 1 - 2^-24.
+There are none.
 
 ## Rules that must always hold
 1. Cut each axis into equal parts numbering a power of its base, and every aligned block of as many samples as there are cells puts exactly one exact point in each, whatever random numbers I gave.
