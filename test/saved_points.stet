@@ -35,15 +35,12 @@ fn checksum_of_point(sampler: Sampler, index: Int) -> Int {
   checksum
 }
 
-// Each table and key takes the same numbers from the source, however many dimensions follow it.
+// A caller may go on to use the same generator, so a sampler has to leave it at the same place.
 fn check_numbers_taken(dimensions: Size, expected: Int) {
-  var rng = random.new(2027), taken = 0
-  sampler = Sampler.new(dimensions, () => {
-    taken += 1
-    rng.next()
-  })
-
-  if taken != expected { panic("{dimensions} dimensions took {taken} random numbers") }
+  var rng = random.new(2027), counted_rng = random.new(2027)
+  sampler = Sampler.new(dimensions, () => rng.next())
+  for _ in 0..expected { _ = counted_rng.next() }
+  if rng.next() != counted_rng.next() { panic("a sampler took more or fewer random numbers") }
 
   point = sampler.exact_point(1_000_000)
   if point[0] != (Fraction { numerator: 8008597133587842, denominator: 1 << 53 })
