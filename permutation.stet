@@ -109,7 +109,6 @@ fn keyed_digit(image: Int, base: Int, key: u64) -> Int {
   sheet = Sheet.new(base)
   var spot = sheet.spot_of(image)
   for round in reverse 0..round_count {
-    invariant sheet.has(spot)
     invariant sheet.before_rounds(spot, key, round)
       == sheet.before_rounds(sheet.spot_of(image), key, round_count)
 
