@@ -1,13 +1,9 @@
 import random
 import tasks
-
-fn seeded(dimensions: Size, seed: u64) -> Sampler {
-  var rng = random.new(seed)
-  Sampler.new(dimensions, () => rng.next())
-}
+import ./tests/helpers/samplers { plain, seeded }
 
 test "without scrambling, the points are the textbook Halton points" {
-  sampler = Sampler.new(3, () => u64.max_value())
+  sampler = plain()
   expect sampler.point(0) == [0.0, 0.0, 0.0]
   expect sampler.point(1) == [1.0 / 2.0, 1.0 / 3.0, 1.0 / 5.0]
   expect sampler.point(5) == [5.0 / 8.0, 7.0 / 9.0, 1.0 / 25.0]
@@ -72,8 +68,7 @@ test "a source may be a port, though making a sampler uses none itself" {
 
 test "scrambling breaks up the line that two large bases would draw" {
   // These are the bases 227 and 229.
-  plain = Sampler.new(50, () => u64.max_value())
-  expect cells_reached(plain, 48, 49) <= 5
+  expect cells_reached(plain(50), 48, 49) <= 5
   expect cells_reached(seeded(50, each(u64(1), 2, 3)), 48, 49) >= 32
 }
 

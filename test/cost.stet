@@ -2,8 +2,8 @@
 // way to get a point, and checks that a coordinate takes about as long wherever it is.
 
 import halton { Sampler }
-import random
 import unix { Process }
+import ../tests/helpers/samplers { seeded }
 
 // The times that are compared differ by up to 5 times, since a large sampler doesn't fit in the
 // cache. A cost that grew with the index, the base or the number of dimensions would make that 30
@@ -52,15 +52,10 @@ fn compare(change: Str, small: Sampler, near: Int, large: Sampler, far: Int) {
   }
 }
 
-fn seeded(dimensions: Size) -> Sampler {
-  var rng = random.new(1)
-  Sampler.new(dimensions, () => rng.next())
-}
-
 fn main() {
-  few = seeded(4)
+  few = seeded(4, seed: 1)
   (near, far) = (1_000_000, Int.max_value() - 2 * coordinates_per_try)
   compare("a far index", few, near, few, far)
-  compare("larger tables", few, far, seeded(1000), far)
-  compare("more keyed dimensions", seeded(2000), far, seeded(64_000), far)
+  compare("larger tables", few, far, seeded(1000, seed: 1), far)
+  compare("more keyed dimensions", seeded(2000, seed: 1), far, seeded(64_000, seed: 1), far)
 }

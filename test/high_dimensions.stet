@@ -2,7 +2,7 @@
 
 import cores
 import halton { Sampler }
-import random
+import ../tests/helpers/samplers { seeded }
 
 // Random samples' tenths have a chi-square over this once in a million runs.
 const clumped_over = 44.81
@@ -46,20 +46,15 @@ fn check_error(tallies: [Tally], limit: F64) {
   if error > limit { panic("that's too much error") }
 }
 
-fn seeded(dimensions: Size, seed: u64) -> Sampler {
-  var rng = random.new(seed)
-  Sampler.new(dimensions, () => rng.next())
-}
-
 fn check_near_ten_thousand() {
-  sampler = seeded(10_000, 2027)
+  sampler = seeded(10_000, seed: 2027)
   tenths = Tally.new(sampler, 9112, 0, 30_000).tenths
   if not tenths.all(count => 2750 <= count <= 3250) { panic("the tenths got {tenths}") }
   check_none_is_clumped(tallies_from(sampler, 9000, 0, 30_000))
 }
 
 fn check_near_two_hundred_thousand() {
-  sampler = seeded(200_000, 2027)
+  sampler = seeded(200_000, seed: 2027)
   mean = Tally.new(sampler, 199_203, 0, 1_000_000).mean
   if not (0.4985 <= mean <= 0.5015) { panic("the coordinates average {mean}") }
 
@@ -69,11 +64,11 @@ fn check_near_two_hundred_thousand() {
 }
 
 fn check_far_indexes() {
-  check_none_is_clumped(tallies_from(seeded(200_000, 1), 199_900, 1_000_000_000_000, 100_000))
+  check_none_is_clumped(tallies_from(seeded(200_000, seed: 1), 199_900, 1_000_000_000_000, 100_000))
 }
 
 fn check_near_a_million() {
-  tallies = tallies_from(seeded(1_000_000, 78), 999_900, 5_000_000, 1_000_000)
+  tallies = tallies_from(seeded(1_000_000, seed: 78), 999_900, 5_000_000, 1_000_000)
   check_none_is_clumped(tallies)
   check_error(tallies, 1.3)
 }

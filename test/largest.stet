@@ -1,12 +1,10 @@
 // Runs the built package on more than its tests can: many dimensions, and large grids.
 
 import cores
-import halton { Sampler }
-import random
+import ../tests/helpers/samplers { plain, seeded }
 
 fn check_many_dimensions() {
-  var rng = random.new(1)
-  sampler = Sampler.new(200_000, () => rng.next())
+  sampler = seeded(200_000, seed: 1)
   if sampler.base(199_999) != 2_750_159 { panic("the last base isn't the 200,000th prime") }
 
   var cursor = sampler.cursor(Int.max_value() - 1)
@@ -17,8 +15,7 @@ fn check_many_dimensions() {
 }
 
 fn check_large_grid() {
-  var rng = random.new(2)
-  sampler = Sampler.new(5, () => rng.next())
+  sampler = seeded(5, seed: 2)
   parts = [32, 27, 25, 7, 11]
   size = sampler.block_size([5, 3, 2, 1, 1])
   var cursor = sampler.cursor((Int.max_value() / size - 1) * size)
@@ -38,7 +35,7 @@ fn check_large_grid() {
 
 // Without scrambling, an index of one digit gives that digit over the base.
 fn check_unscrambled_dimensions() {
-  sampler = Sampler.new(1028, () => u64.max_value())
+  sampler = plain(1028)
   for dimension in 0..sampler.dimensions() {
     base = sampler.base(dimension)
     for digit in 0..base {
@@ -50,8 +47,7 @@ fn check_unscrambled_dimensions() {
 
 // The columns are shared out among the cores, which all read one grid.
 fn check_every_pixel() {
-  var rng = random.new(2027)
-  sampler = Sampler.new(3, () => rng.next())
+  sampler = seeded()
   grid = sampler.grid_for_sizes([1920, 1080])
   counts = cores.map(List.filled_by(1920, x => x), x => {
     var count = 0
@@ -71,8 +67,7 @@ fn check_every_pixel() {
 
 // A renderer takes the logarithm of each of these, 16 times a pixel.
 fn check_centered_image() {
-  var rng = random.new(2027)
-  sampler = Sampler.new(3, () => rng.next())
+  sampler = seeded()
   grid = sampler.grid_for_sizes([1920, 1080])
   counts = cores.map(List.filled_by(1920, x => x), x => {
     var count = 0
@@ -93,7 +88,7 @@ fn check_centered_image() {
 }
 
 fn check_cell_of_last_dimension() {
-  sampler = Sampler.new(200_000, () => u64.max_value())
+  sampler = plain(200_000)
   var levels = List.filled(200_000, Size(0)), cell = List.filled(200_000, 0)
   (levels[199_999], cell[199_999]) = (2, 7_121_297_180_553)
   grid = sampler.grid(levels)

@@ -3,8 +3,7 @@
 // count is the same on every run, however busy the machine is, so the limits can be tight.
 
 import exec { any_argument }
-import halton { Sampler }
-import random
+import ../tests/helpers/samplers { seeded }
 
 const call_count = 500
 const far = 4_000_000_000_000_000_000
@@ -24,14 +23,9 @@ type Question =
   | advance
   | read_cursor
 
-fn seeded(dimensions: Size) -> Sampler {
-  var rng = random.new(1)
-  Sampler.new(dimensions, () => rng.next())
-}
-
 // `stet eval` runs this. A single coordinate is the last dimension's.
 pub fn make_calls(way: Way, dimensions: Size, start: Int, count: Int) -> F64 {
-  sampler = seeded(dimensions)
+  sampler = seeded(dimensions, seed: 1)
   last = dimensions - 1
   var cursor = sampler.cursor(start), sum = 0.0
   for index in start..start + count {
@@ -52,7 +46,7 @@ pub fn make_calls(way: Way, dimensions: Size, start: Int, count: Int) -> F64 {
 // `stet eval` runs this too. Only the last dimension is cut, and the calls are about the cell and
 // the sample at `index`.
 pub fn ask_grid(question: Question, dimensions: Size, level: Size, index: Int, count: Int) -> F64 {
-  sampler = seeded(dimensions)
+  sampler = seeded(dimensions, seed: 1)
   last = dimensions - 1
   levels = List.filled(last, Size(0)) + [level]
   grid = sampler.grid(levels)
@@ -61,7 +55,7 @@ pub fn ask_grid(question: Question, dimensions: Size, level: Size, index: Int, c
   var cursor = samples.cursor(number), sum = 0.0
   for _ in 0..count {
     match question {
-      :new_sampler => sum += F64(seeded(dimensions).dimensions())
+      :new_sampler => sum += F64(seeded(dimensions, seed: 1).dimensions())
       :new_grid => sum += F64(sampler.grid(levels).cell_count())
       :samples => sum += F64(grid.samples(cell).last_number())
       :index => sum += F64(samples.index(number))
@@ -109,7 +103,7 @@ fn check(what: Str, work: F64, limit: F64) {
 }
 
 fn digit_count(dimensions: Size) -> F64 {
-  sampler = seeded(dimensions)
+  sampler = seeded(dimensions, seed: 1)
   F64(List.filled_by(dimensions, dimension => sampler.digits(dimension)).sum())
 }
 

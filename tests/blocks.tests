@@ -1,14 +1,9 @@
 // Checks, as a user of the package would, that a block of samples has one point in each cell.
 
 import halton { GridError, Index, Sampler }
-import random
+import ./helpers/samplers { seeded }
 
 type Level = Size where it <= 2
-
-fn seeded(dimensions: Size, seed: u64) -> Sampler {
-  var rng = random.new(seed)
-  Sampler.new(dimensions, () => rng.next())
-}
 
 // Whether the block that starts at `start` reaches as many cells as it has points. `parts` says how
 // many parts each axis is cut into.

@@ -3,7 +3,7 @@
 import halton { CellCursor, Grid, Index, NoSuchSample, Sampler }
 import random
 import tasks
-import ./samplers { any_levels, plain, seeded }
+import ./helpers/samplers { any_levels, plain, seeded }
 
 fn expect_to_be_at(cursor: CellCursor, sampler: Sampler, grid: Grid, number: Int, index: Index) {
   expect cursor.number == number and cursor.index == index

@@ -2,7 +2,7 @@
 
 import halton { Grid, Index, NoSuchSample, Sampler }
 import random
-import ./samplers { any_levels, plain, seeded }
+import ./helpers/samplers { any_levels, plain, seeded }
 
 type Level = Size where it <= 2
 

@@ -2,7 +2,7 @@
 
 import halton { Fraction }
 import random
-import ./samplers { any_levels, plain, seeded }
+import ./helpers/samplers { any_levels, plain, seeded }
 
 fn over(numerator: Int, denominator: Int) -> Fraction { Fraction { numerator, denominator } }
 

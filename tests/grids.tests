@@ -2,7 +2,7 @@
 
 import halton { Fraction, Index, Sampler }
 import random
-import ./samplers { any_levels, plain, seeded }
+import ./helpers/samplers { any_levels, plain, seeded }
 
 type AnyLevel = Size where it <= 60
 

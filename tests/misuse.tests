@@ -3,7 +3,7 @@
 import halton { Fraction, Sampler }
 import sim
 import tasks
-import ./samplers { plain }
+import ./helpers/samplers { plain }
 
 type Mistake =
   | negative_index

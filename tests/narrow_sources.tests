@@ -2,6 +2,7 @@
 
 import halton { Fraction, Sampler }
 import random
+import ./helpers/samplers { seeded }
 
 // Estimates the mean product of coordinates 48 and 49, which is really 0.25.
 fn mean_product(sampler: Sampler) -> F64 {
@@ -91,11 +92,6 @@ fn pieces_of(seed: u64, random_bits: Int) -> List<u64> {
 
 fn deal(edit pieces: List<u64>) -> u64 { pieces.pop() else panic("it took too many numbers") }
 
-fn seeded(seed: u64) -> Sampler {
-  var rng = random.new(seed)
-  Sampler.new(3, () => rng.next())
-}
-
 // Indexes such as 111 and 222 show every digit's image in every place.
 fn permutations_of(sampler: Sampler) -> List<Fraction> {
   var coordinates = List<Fraction>()
@@ -119,7 +115,7 @@ fn expect_to_stand_in(seed: u64, width: Int, random_bits: Int?) {
     else => Sampler.new(3, () => deal(edit pieces), random_bits)
   }
 
-  expect permutations_of(sampler) == permutations_of(seeded(seed))
+  expect permutations_of(sampler) == permutations_of(seeded(3, seed))
   expect pieces.is_empty()
 }
 

@@ -1,10 +1,11 @@
-// The samplers that the tests of grids share.
+// The samplers that the tests and the scripts share. It isn't a .tests file, since a script can't
+// import one of those.
 
 import halton { Sampler }
 import random
 
-// Its points are the textbook Halton points.
-pub fn plain() -> Sampler { Sampler.new(3, () => u64.max_value()) }
+// Its first 1,028 dimensions are unscrambled, so they have the textbook Halton points.
+pub fn plain(dimensions: Size = 3) -> Sampler { Sampler.new(dimensions, () => u64.max_value()) }
 
 // With the defaults, this is the one in README.md's example.
 pub fn seeded(dimensions: Size = 3, seed: u64 = 2027) -> Sampler {
