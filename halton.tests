@@ -78,6 +78,18 @@ test "dimensions past the last table are scrambled too" {
   expect cells_reached(sampler, 1998, 1999) >= 32
 }
 
+test "a plain source unscrambles only the tables, and the axis after them repeats too" {
+  set_time_limit(120s)
+  sampler = plain(1029)
+  period = Int(8209).pow(4)
+  expect sampler.exact_coordinate(5, 1027)
+    == Fraction { numerator: 2747772559355, denominator: Int(8191).pow(4) }
+  expect sampler.exact_coordinate(5, 1028)
+    == Fraction { numerator: 2732026896492483, denominator: period }
+  expect sampler.exact_coordinate(period + 5, 1028) == sampler.exact_coordinate(5, 1028)
+  expect sampler.exact_coordinate(period + 5, 0) != sampler.exact_coordinate(5, 0)
+}
+
 // Counts the cells of an 8 by 8 grid that the first 64 points reach. Random points reach about 41.
 fn cells_reached(sampler: Sampler, across: Size, down: Size) -> Int {
   cells = List.filled_by(64, index => {
@@ -116,6 +128,21 @@ test "a cursor stays at the last index" {
   var cursor = sampler.cursor(Int.max_value())
   expect cursor.advance() fails EndOfSequence {}
   expect cursor.index == Int.max_value() and cursor.point() == sampler.point(Int.max_value())
+}
+
+test "a sampler of no dimensions takes no random numbers, and its cursor still ends" {
+  var count = 0
+  sampler = Sampler.new(0, () => {
+    count += 1
+    u64(0)
+  })
+
+  expect count == 0
+  var cursor = sampler.cursor(Int.max_value() - 1)
+  expect cursor.point() == [] and cursor.exact_point() == []
+  cursor.advance()
+  expect cursor.index == Int.max_value()
+  expect cursor.advance() fails end and "{end}" == "the cursor is at the last index"
 }
 
 test "cursors on one sampler don't disturb each other" {

@@ -1,7 +1,7 @@
 // Checks, as a user of the package would, that a block of samples has one point in each cell.
 
 import halton { GridError, Index, Sampler }
-import ./helpers/samplers { seeded }
+import ./helpers/samplers { plain, seeded }
 
 type Level = Size where it <= 2
 
@@ -57,6 +57,10 @@ test "dimensions that are left out aren't cut" {
 test "a grid can be as fine as the digits, and no finer" {
   expect seeded(2, 1).block_size([53]) == 1 << 53
   expect seeded(2, 1).block_size([1, 34]) fails :too_fine(1)
+}
+
+test "the highest level that isn't a caller's bug is refused as too fine" {
+  expect plain().block_size([1 << 56]) fails :too_fine(0)
 }
 
 test "one cut of each of 16 dimensions is too many cells to count" {

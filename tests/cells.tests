@@ -44,6 +44,23 @@ test "a seed gives the samples of a pixel that it always has" {
     == [37_785, 4_516_761, 67_222_425, 4_478_976_000_000_037_785]
 }
 
+test "a cell that's outside the image but inside the grid has samples too" {
+  sampler = plain()
+  grid = sampler.grid_for_sizes([1920, 1080])
+  samples = grid.samples([2047, 2186])
+  expect samples.index(0) == 4_478_975 and samples.index(1) == 8_957_951
+}
+
+test "a size can cut the first dimension that has no table" {
+  set_time_limit(120s)
+  sampler = plain(1029)
+  grid = sampler.grid_for_sizes(List.filled(1028, 1) + [8210])
+  expect grid.levels()[1028] == 2 and grid.cell_count() == 67_387_681
+
+  samples = grid.samples(List.filled(1028, 0) + [1000])
+  expect samples.index(0) == 66_162_650 and samples.last_number() == 136_870_298_842
+}
+
 test "a cell of a very fine grid has just one or two samples" {
   sampler = seeded()
   grid = sampler.grid([53, 6])

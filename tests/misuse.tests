@@ -17,7 +17,9 @@ type Mistake =
   | negative_dimension
   | missing_dimension
   | missing_cursor_dimension
+  | base_of_missing_dimension
   | negative_level
+  | huge_level
   | too_many_levels
   | no_parts
   | negative_fraction
@@ -61,7 +63,9 @@ fn go_near_limit(mistake: Mistake, excess: Int) {
     :negative_dimension => _ = sampler.coordinate(0, -excess)
     :missing_dimension => _ = sampler.coordinate(0, 1 + excess)
     :missing_cursor_dimension => _ = sampler.cursor().coordinate(1 + excess)
+    :base_of_missing_dimension => _ = plain().base(2 + excess)
     :negative_level => _ = sampler.block_size([-excess])
+    :huge_level => _ = plain().block_size([(1 << 56) + excess]) catch _ {}
     :too_many_levels => _ = sampler.block_size(List.filled(2 + excess, Size(0)))
     :no_parts => _ = sampler.exact_coordinate(0, 0).part(1 - excess)
     :negative_fraction => _ = Fraction { numerator: -excess, denominator: 3 }

@@ -50,6 +50,22 @@ test "three numbers of 31 bits give their lowest 64, and a bit above the count i
   expect taken == 621
 }
 
+test "a u8 source with a count of 3 gives just its lowest 3 bits" {
+  number = each(u8(5), 253)
+  var taken = 0
+  sampler = Sampler.new(3, () => {
+    taken += 1
+    number
+  }, random_bits: 3)
+
+  expect taken == 4554
+  expect sampler.exact_point(7) == [
+    Fraction { numerator: 7881299347898368, denominator: 1 << 53 },
+    Fraction { numerator: 3088366981419735, denominator: Int(3).pow(33) },
+    Fraction { numerator: 1049041748046875, denominator: Int(5).pow(22) },
+  ]
+}
+
 test "a source with all of its bits set leaves the points unscrambled" {
   (random_bits, needed) = each((1, 13_248), (8, 1656), (63, 414), (64, 207))
   (sampler, taken) = draw_in_turn([u64.max_value() >> each(0, 64 - random_bits)], random_bits)
