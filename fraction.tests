@@ -1,5 +1,6 @@
 import random
 import ./primes
+import ./tests/helpers/floats { distances_from }
 
 const bases = primes.first(1100)
 
@@ -37,21 +38,14 @@ test "both floats are in range, and agree" (fraction: Fraction) {
   expect 0.0 <= narrow <= wide < 1.0 and wide - narrow <= 1.0 / 16_777_216.0
 }
 
-// Whether no other F64 is nearer to a fraction than `float`. It's worked out in integers, from the
-// float's bits, so that nothing is rounded.
+// Whether no other F64 is nearer to a fraction than `float`.
 fn is_nearest(float: F64, fraction: Fraction) -> Bool {
   if fraction.numerator == 0 { return float.bits() == 0 }
 
   // Floats that aren't negative are in the same order as their bits.
   below = F64.from_bits(float.bits() - 1)
   above = F64.from_bits(float.bits() + 1)
-
-  // Every distance is measured in steps of the lowest bit of `below`, over the denominator.
-  shift = 1075 - Int(below.bits() >> 52)
-  target = i128(fraction.numerator) << shift
-  distances =
-    [below, float, above].map(x => { (i128(x.ldexp(shift)) * fraction.denominator - target).abs() })
-
+  distances = distances_from(fraction.numerator, fraction.denominator, [below, float, above])
   distances[1] <= min(distances[0], distances[2])
 }
 

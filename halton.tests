@@ -1,5 +1,6 @@
 import random
 import tasks
+import ./tests/helpers/failing_source { FailedDraw, FailingSource }
 import ./tests/helpers/samplers { plain, seeded }
 
 test "without scrambling, the points are the textbook Halton points" {
@@ -44,21 +45,10 @@ test "a source's failure reaches the caller" {
   expect Sampler.new(1, () => numbers.pop() else fail OutOfNumbers {}) fails OutOfNumbers {}
 }
 
-data FailedDraw { position: Int }
-
-// Returns the sampler of a source that fails at one draw, and would go on working after it.
-fn draw_with_failure(dimensions: Size, position: Int) -> Sampler {
-  var count = 0
-  Sampler.new(dimensions, () => {
-    count += 1
-    if count == position { fail FailedDraw { position } }
-    u64(0)
-  })
-}
-
 test "a failure isn't skipped or retried, whichever draw it comes at" {
   position = each(1..=207)
-  expect draw_with_failure(3, position) fails FailedDraw { position: reported }
+  var numbers = FailingSource { fails_at: position }
+  expect Sampler.new(3, () => numbers.next()) fails FailedDraw { position: reported }
     and reported == position
 }
 

@@ -4,6 +4,7 @@
 import cores
 import random
 import ../axis { Axis }
+import ../tests/helpers/tenths { chi_square }
 
 const runs_per_size = 30
 
@@ -30,9 +31,7 @@ fn unevenness(axis: Axis, start: Int, count: Int) -> F64 {
   var tenths = List.filled(10, 0)
   for index in start..start + count { tenths[axis.coordinate(index).part(10)] += 1 }
 
-  expected = F64(count) / 10.0
-  chi_square = tenths.sum(found => (F64(found) - expected).powi(2) / expected)
-  chi_square / (1.0 - F64(count) / F64(axis.base))
+  chi_square(tenths) / (1.0 - F64(count) / F64(axis.base))
 }
 
 fn check_tenths(sizes: [Int]) {

@@ -3,6 +3,7 @@
 import cores
 import halton { Sampler }
 import ../tests/helpers/samplers { seeded }
+import ../tests/helpers/tenths { chi_square }
 
 // Random samples' tenths have a chi-square over this once in a million runs.
 const clumped_over = 44.81
@@ -21,11 +22,6 @@ fn Tally.new(sampler: Sampler, dimension: Size, start: Int, count: Size) -> Tall
   Tally { tenths, mean: sum / F64(count) }
 }
 
-fn Tally.chi_square(self) -> F64 {
-  expected = F64(@tenths.sum()) / 10.0
-  @tenths.sum(count => (F64(count) - expected).powi(2) / expected)
-}
-
 // For random samples, the root mean square of this is 1.
 fn Tally.error(self) -> F64 { (@mean - 0.5) * F64(12 * @tenths.sum()).sqrt() }
 
@@ -36,7 +32,7 @@ fn tallies_from(sampler: Sampler, first: Size, start: Int, count: Size) -> List<
 }
 
 fn check_none_is_clumped(tallies: [Tally]) {
-  clumped = tallies.count(tally => tally.chi_square() > clumped_over)
+  clumped = tallies.count(tally => chi_square(tally.tenths) > clumped_over)
   if clumped > 0 { panic("{clumped} of {tallies.size} dimensions are clumped") }
 }
 

@@ -3,6 +3,7 @@
 
 import halton { Fraction, Sampler }
 import random
+import ../tests/helpers/samplers { every_digit_in }
 
 const dimension_count = 200_000
 
@@ -11,14 +12,10 @@ fn add_to_checksum(checksum: Int, numerator: Int) -> Int {
   Int((i128(checksum) * 1_000_003 + numerator) % ((1 << 61) - 1))
 }
 
-// Covers every digit in every place of these dimensions, by indexes such as 111, 222 and 333.
 fn checksum_of_permutations(sampler: Sampler, from: Size, to: Size) -> Int {
   var checksum = 0
   for dimension in from..to {
-    base = sampler.base(dimension)
-    all_ones = (base.pow(sampler.digits(dimension)) - 1) / (base - 1)
-    for digit in 0..base {
-      coordinate = sampler.exact_coordinate(digit * all_ones, dimension)
+    for coordinate in every_digit_in(sampler, dimension) {
       checksum = add_to_checksum(checksum, coordinate.numerator)
     }
   }

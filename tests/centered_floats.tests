@@ -2,6 +2,7 @@
 
 import halton { Fraction }
 import random
+import ./helpers/floats { distances_from }
 import ./helpers/samplers { any_levels, plain, seeded }
 
 fn over(numerator: Int, denominator: Int) -> Fraction { Fraction { numerator, denominator } }
@@ -79,18 +80,12 @@ fn choice_of_f32(float: F32) -> Choice {
   Choice { below, float, above, is_even: float.bits() % 2 == 0 }
 }
 
-// Whether a float is the nearest to a fraction's center, of those between 0 and 1. It's worked out
-// in integers, so that nothing is rounded.
+// Whether a float is the nearest to a fraction's center, of those between 0 and 1.
 fn Choice.is_right_for(self, fraction: Fraction) -> Bool {
   if not (0.0 < @float < 1.0) { return false }
 
-  // Every distance is measured in steps of the lowest bit of `below`, over twice the denominator.
-  shift = 1075 - Int(@below.bits() >> 52)
-  center = i128(2 * fraction.numerator + 1) << shift
-  distances = [@below, @float, @above].map(
-    x => (i128(x.ldexp(shift)) * 2 * fraction.denominator - center).abs()
-  )
-
+  distances =
+    distances_from(2 * fraction.numerator + 1, 2 * fraction.denominator, [@below, @float, @above])
   to_rival = if @above == 1.0 { distances[0] } else { min(distances[0], distances[2]) }
   distances[1] < to_rival or (distances[1] == to_rival and @is_even)
 }

@@ -2,7 +2,8 @@
 
 import halton { Fraction, Sampler }
 import random
-import ./helpers/samplers { seeded }
+import ./helpers/failing_source { FailedDraw, FailingSource }
+import ./helpers/samplers { every_digit_in, seeded }
 
 // Estimates the mean product of coordinates 48 and 49, which is really 0.25.
 fn mean_product(sampler: Sampler) -> F64 {
@@ -73,18 +74,12 @@ test "a source with all of its bits set leaves the points unscrambled" {
   expect taken == needed
 }
 
-data FailedDraw { position: Int }
-
 test "a source that fails partway through 64 bits fails the call, and isn't called again" {
   (random_bits, position) = (each(1, 31, 32), each(1, 2, 3, 414))
-  var taken = 0
-  expect Sampler.new(3, () => {
-    taken += 1
-    if taken == position { fail FailedDraw { position } }
-    u32(0)
-  }, random_bits) fails FailedDraw { position: reported } and reported == position
-
-  expect taken == position
+  var numbers = FailingSource { fails_at: position }
+  expect Sampler.new(3, () => u32(numbers.next()), random_bits) fails failure
+    and failure == FailedDraw { position }
+  expect numbers.taken == position
 }
 
 // A narrow source scrambles as well as a 64-bit one if it can stand in for any of them. So these
@@ -108,18 +103,8 @@ fn pieces_of(seed: u64, random_bits: Int) -> List<u64> {
 
 fn deal(edit pieces: List<u64>) -> u64 { pieces.pop() else panic("it took too many numbers") }
 
-// Indexes such as 111 and 222 show every digit's image in every place.
-fn permutations_of(sampler: Sampler) -> List<Fraction> {
-  var coordinates = List<Fraction>()
-  for dimension in 0..sampler.dimensions() {
-    base = sampler.base(dimension)
-    all_ones = (base.pow(sampler.digits(dimension)) - 1) / (base - 1)
-    for digit in 0..base {
-      coordinates.push(sampler.exact_coordinate(digit * all_ones, dimension))
-    }
-  }
-
-  coordinates
+fn permutations_of(sampler: Sampler) -> List<List<Fraction>> {
+  List.filled_by(sampler.dimensions(), dimension => every_digit_in(sampler, dimension))
 }
 
 fn expect_to_stand_in(seed: u64, width: Int, random_bits: Int?) {

@@ -1,7 +1,7 @@
 // The samplers that the tests and the scripts share. It isn't a .tests file, since a script can't
 // import one of those.
 
-import halton { Sampler }
+import halton { Fraction, Sampler }
 import random
 
 // Its first 1,028 dimensions are unscrambled, so they have the textbook Halton points.
@@ -27,4 +27,12 @@ pub fn any_levels(sampler: Sampler, edit rng: random.Rng) -> List<Size> {
   }
 
   levels
+}
+
+// Returns a dimension's coordinates at the indexes that repeat one digit, such as 111 and 222.
+// Between them, they show every entry of each of its permutations.
+pub fn every_digit_in(sampler: Sampler, dimension: Size) -> List<Fraction> {
+  base = sampler.base(dimension)
+  all_ones = (base.pow(sampler.digits(dimension)) - 1) / (base - 1)
+  List.filled_by(base, digit => sampler.exact_coordinate(digit * all_ones, dimension))
 }
