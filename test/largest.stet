@@ -1,6 +1,8 @@
-// Runs the built package on more than its tests can: many dimensions, and large grids.
+// Runs the built package on more than its tests can: 200,000 dimensions, a large grid, and every
+// pixel of a 1920 by 1080 image, from all cores at once.
 
 import cores
+import halton { Grid, Index }
 import ../tests/helpers/samplers { plain, seeded }
 
 fn check_many_dimensions() {
@@ -45,46 +47,41 @@ fn check_unscrambled_dimensions() {
   }
 }
 
+// Counts the samples that pass a test, among the first few of each pixel of a 1920 by 1080 image.
 // The columns are shared out among the cores, which all read one grid.
-fn check_every_pixel() {
-  sampler = seeded()
-  grid = sampler.grid_for_sizes([1920, 1080])
+fn count_in_image(grid: Grid, per_pixel: Int, passes: pure fn(Int, Int, Index) -> Bool) -> Int {
   counts = cores.map(List.filled_by(1920, x => x), x => {
     var count = 0
     for y in 0..1080 {
       samples = grid.samples([x, y])
-      for number in 0..4 {
-        point = sampler.exact_point(samples.index(number))
-        if point[0].part(2048) == x and point[1].part(2187) == y { count += 1 }
+      for number in 0..per_pixel {
+        if passes(x, y, samples.index(number)) { count += 1 }
       }
     }
 
     count
   })
 
-  if counts.sum() != 8_294_400 { panic("a sample is outside its pixel") }
+  counts.sum()
 }
 
-// A renderer takes the logarithm of each of these, 16 times a pixel.
-fn check_centered_image() {
+fn check_image() {
   sampler = seeded()
   grid = sampler.grid_for_sizes([1920, 1080])
-  counts = cores.map(List.filled_by(1920, x => x), x => {
-    var count = 0
-    for y in 0..1080 {
-      samples = grid.samples([x, y])
-      for number in 0..16 {
-        place = grid.exact_place_in(samples.index(number), 2)
-        if 0.0 < place.to_centered_float() < 1.0 and 0.0 < place.to_centered_f32() < 1.0 {
-          count += 1
-        }
-      }
-    }
-
-    count
+  in_their_pixels = count_in_image(grid, 4, (x, y, index) => {
+    point = sampler.exact_point(index)
+    point[0].part(2048) == x and point[1].part(2187) == y
   })
 
-  if counts.sum() != 33_177_600 { panic("a centered float is 0 or 1") }
+  if in_their_pixels != 8_294_400 { panic("a sample is outside its pixel") }
+
+  // A renderer takes the logarithm of each of these, 16 times a pixel.
+  in_range = count_in_image(grid, 16, (_, _, index) => {
+    place = grid.exact_place_in(index, 2)
+    0.0 < place.to_centered_float() < 1.0 and 0.0 < place.to_centered_f32() < 1.0
+  })
+
+  if in_range != 33_177_600 { panic("a centered float is 0 or 1") }
 }
 
 fn check_cell_of_last_dimension() {
@@ -104,7 +101,6 @@ fn main() {
   check_unscrambled_dimensions()
   check_many_dimensions()
   check_large_grid()
-  check_every_pixel()
-  check_centered_image()
+  check_image()
   check_cell_of_last_dimension()
 }
