@@ -27,12 +27,12 @@ pub fn Inverse.apply(self, image: Int) -> Int {
   require 0 <= image < @base
 
   claim result == @digit(image)
-  claim Sheet.reflect.calls.size <= 12
+  claim Sheet.reflect.calls.size <= promised_rounds()
   claim terminates
 
   match @order {
     :listed(digits) => digits[image]
-    :keyed(key) => keyed_digit(image, @base, key)
+    :keyed(key) => keyed_preimage(image, @base, key)
   }
 }
 
@@ -47,7 +47,7 @@ pub spec fn Inverse.digit(self, image: Int) -> Int {
   if not (0 <= image < @base) { return 0 }
   match @order {
     :listed(digits) => Int(digits[image])
-    :keyed(key) => unshuffled(image, @base, key)
+    :keyed(key) => keyed_preimage_spec(image, @base, key)
   }
 }
 

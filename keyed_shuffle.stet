@@ -14,7 +14,7 @@ const round_count = 12
 fn keyed_image(digit: Int, base: Int, key: u64) -> Int {
   require 0 <= digit < base
 
-  claim result == shuffled(digit, base, key)
+  claim result == keyed_image_spec(digit, base, key)
   claim Sheet.reflect.calls.size <= round_count
 
   sheet = Sheet.new(base)
@@ -25,10 +25,10 @@ fn keyed_image(digit: Int, base: Int, key: u64) -> Int {
 }
 
 // Each of `keyed_image`'s rounds undoes itself, so this takes them in the opposite order.
-fn keyed_digit(image: Int, base: Int, key: u64) -> Int {
+fn keyed_preimage(image: Int, base: Int, key: u64) -> Int {
   require 0 <= image < base
 
-  claim result == unshuffled(image, base, key)
+  claim result == keyed_preimage_spec(image, base, key)
   claim Sheet.reflect.calls.size <= round_count
 
   sheet = Sheet.new(base)
@@ -120,7 +120,8 @@ spec fn Sheet.has(self, spot: Spot) -> Bool {
     and (spot.row < @full_rows or spot.column < @left_over)
 }
 
-spec fn shuffled(digit: Int, base: Int, key: u64) -> Int {
+// What `keyed_image` has to return.
+spec fn keyed_image_spec(digit: Int, base: Int, key: u64) -> Int {
   require 0 <= digit < base <= Int.max_value()
 
   claim 0 <= result < base
@@ -139,7 +140,8 @@ spec fn Sheet.after_rounds(self, spot: Spot, key: u64, rounds: Int) -> Spot {
   @reflect(@after_rounds(spot, key, rounds - 1), key, rounds - 1)
 }
 
-spec fn unshuffled(image: Int, base: Int, key: u64) -> Int {
+// What `keyed_preimage` has to return.
+spec fn keyed_preimage_spec(image: Int, base: Int, key: u64) -> Int {
   require 0 <= image < base <= Int.max_value()
 
   claim 0 <= result < base

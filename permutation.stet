@@ -33,7 +33,7 @@ pub fn Permutation.apply(self, digit: Int) -> Int {
   claim result == @image(digit)
 
   // The number of rounds doesn't grow with the base or the digit.
-  claim Sheet.reflect.calls.size <= 12
+  claim Sheet.reflect.calls.size <= promised_rounds()
   claim terminates
 
   match @order {
@@ -55,6 +55,10 @@ fn scale(bits: u64, limit: Int) -> Int {
 
 // The claims are written in terms of these definitions, which are never compiled.
 
+// README.md promises that a lookup takes no more rounds than this. It mustn't be written as
+// `round_count`, or the code would set its own limit, and more rounds would still be proved.
+spec fn promised_rounds() -> Int { 12 }
+
 // What `apply` returns, for claims that can't call code.
 pub spec fn Permutation.image(self, digit: Int) -> Int {
   opaque
@@ -64,7 +68,7 @@ pub spec fn Permutation.image(self, digit: Int) -> Int {
   if not (0 <= digit < @base) { return 0 }
   match @order {
     :listed(images) => Int(images[digit])
-    :keyed(key) => shuffled(digit, @base, key)
+    :keyed(key) => keyed_image_spec(digit, @base, key)
   }
 }
 

@@ -5,7 +5,9 @@ part of permutation
 proof fn key_is_undone(base: Int, key: u64) {
   require 1 <= base <= Int.max_value()
 
-  claim every digit in 0..base { unshuffled(shuffled(digit, base, key), base, key) == digit } by {
+  claim every digit in 0..base {
+    keyed_preimage_spec(keyed_image_spec(digit, base, key), base, key) == digit
+  } by {
     rounds_are_undone(Sheet.new(base), Sheet.new(base).spot_of(digit), key, round_count)
   }
 }
