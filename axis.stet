@@ -7,28 +7,28 @@ import ./fraction { Fraction, largest_denominator }
 import ./moduli { divides_in_turn }
 import ./permutation { Inverse, Permutation, keeps_digits_apart }
 
-// One digit of a coordinate's numerator.
-type Place {
+// The position of one digit in a coordinate's numerator.
+type Slot {
   permutation: Permutation,
-  // What a 1 in this place is worth.
+  // What a 1 in this slot is worth.
   weight: Int,
-  // What this place and those below it add up to, if the index has only zeros for them. That isn't
+  // What this slot and those below it add up to, if the index has only zeros for them. That isn't
   // 0, since zeros are permuted too.
   sum_for_zeros: Int,
 }
 
-// The places run from the numerator's lowest to its highest, so the last one gets the index's
+// The slots run from the numerator's lowest to its highest, so the last one gets the index's
 // lowest digit.
 pub type Axis {
   pub readonly base: Int,
   pub readonly denominator: Int,
   divisor: Divisor,
-  places: List<Place>,
+  slots: List<Slot>,
 }
-  claim @base >= 2 and @divisor.value == @base and @places.size >= 1
-  claim @denominator == @base.power(@places.size)
+  claim @base >= 2 and @divisor.value == @base and @slots.size >= 1
+  claim @denominator == @base.power(@slots.size)
   claim @denominator <= largest_denominator < @denominator * @base
-  claim are_places(@places, @base)
+  claim are_slots(@slots, @base)
 
 // Draws an axis that has as many digits as a Fraction can hold.
 pub fn Axis.draw<E>(base: Int, next_random: fn() -> u64 fails E) -> Axis fails E {
@@ -37,24 +37,24 @@ pub fn Axis.draw<E>(base: Int, next_random: fn() -> u64 fails E) -> Axis fails E
   claim if succeeds { result.base == base }
   claim never panics
 
-  var places = List<Place>(), weight = 1, sum_for_zeros = 0
+  var slots = List<Slot>(), weight = 1, sum_for_zeros = 0
   while weight <= largest_denominator / base {
-    invariant 1 <= weight <= largest_denominator and weight == base.power(places.size)
-    invariant are_places(places, base) and sum_for_zeros == zeros_below(places, places.size)
+    invariant 1 <= weight <= largest_denominator and weight == base.power(slots.size)
+    invariant are_slots(slots, base) and sum_for_zeros == zeros_below(slots, slots.size)
     invariant 0 <= sum_for_zeros < weight
 
     permutation = Permutation.draw(base, next_random)
     sum_for_zeros += permutation.apply(0) * weight
-    places.push(Place { permutation, weight, sum_for_zeros })
+    slots.push(Slot { permutation, weight, sum_for_zeros })
     weight *= base
   }
 
-  Axis { base, denominator: weight, divisor: Divisor.new(base), places }
+  Axis { base, denominator: weight, divisor: Divisor.new(base), slots }
 }
 
-pub fn Axis.digits(self) -> Size { @places.size }
+pub fn Axis.digits(self) -> Size { @slots.size }
 
-// Returns the coordinate of the point at `index`. Digits that the axis has no place for are
+// Returns the coordinate of the point at `index`. Digits that the axis has no slot for are
 // dropped.
 pub fn Axis.coordinate(self, index: Int) -> Fraction {
   require index >= 0
@@ -63,8 +63,8 @@ pub fn Axis.coordinate(self, index: Int) -> Fraction {
   claim Permutation.apply.calls.size <= @digits() and Divisor.quotient.calls.size <= @digits()
   claim never panics
 
-  proof mirrored_fits(self, index, @places.size)
-  Fraction { numerator: @mirror(index, @places.size), denominator: @denominator }
+  proof mirrored_fits(self, index, @slots.size)
+  Fraction { numerator: @mirror(index, @slots.size), denominator: @denominator }
 }
 
 // An index that's partly mirrored. Most steps change only its lowest digit, so what the other
@@ -78,10 +78,7 @@ pub fn Axis.progress_at(self, index: Int) -> Progress {
   claim Permutation.apply.calls.size <= @digits() and Divisor.quotient.calls.size <= @digits()
 
   higher = @divisor.quotient(index)
-  Progress {
-    lowest_digit: index - higher * @base,
-    sum_of_others: @mirror(higher, @places.size - 1),
-  }
+  Progress { lowest_digit: index - higher * @base, sum_of_others: @mirror(higher, @slots.size - 1) }
 }
 
 // Returns the progress at `index`, given that at the index before it.
@@ -112,37 +109,37 @@ pub fn Axis.finish(self, progress: Progress) -> Fraction {
   claim never panics
 
   prove every index: Int {
-    @mirrored(index / @base, @places.size - 1) < @base.power(@places.size - 1)
-      and @mirrored(index / @base, @places.size - 1) >= 0
+    @mirrored(index / @base, @slots.size - 1) < @base.power(@slots.size - 1)
+      and @mirrored(index / @base, @slots.size - 1) >= 0
   } by {
-    mirrored_fits(self, index / @base, @places.size - 1)
+    mirrored_fits(self, index / @base, @slots.size - 1)
   }
 
-  highest = @places[@places.size - 1]
+  highest = @slots[@slots.size - 1]
   lead = highest.permutation.apply(progress.lowest_digit) * highest.weight
   Fraction { numerator: lead + progress.sum_of_others, denominator: @denominator }
 }
 
 // Permutes the lowest `count` digits of a number, and returns them in the opposite order.
 fn Axis.mirror(self, number: Int, count: Size) -> Int {
-  require number >= 0, count <= @places.size
+  require number >= 0, count <= @slots.size
 
   claim result == @mirrored(number, count)
   claim Permutation.apply.calls.size <= count and Divisor.quotient.calls.size <= count
   claim never panics
 
   proof mirrored_fits(self, number, count)
-  proof power_grows_with_exponent(@base, count, @places.size)
+  proof power_grows_with_exponent(@base, count, @slots.size)
   var rest = number, sum = 0
   for at in reverse 0..count {
     invariant rest >= 0 and sum >= 0 and sum + @mirrored(rest, at) == @mirrored(number, count)
 
     proof zeros_are_mirrored(self, at + 1)
     proof mirrored_fits(self, rest / @base, at)
-    place = @places[at]
-    if rest == 0 { return sum + place.sum_for_zeros }
+    slot = @slots[at]
+    if rest == 0 { return sum + slot.sum_for_zeros }
     higher = @divisor.quotient(rest)
-    sum += place.permutation.apply(rest - higher * @base) * place.weight
+    sum += slot.permutation.apply(rest - higher * @base) * slot.weight
     rest = higher
   }
 
@@ -151,34 +148,34 @@ fn Axis.mirror(self, number: Int, count: Size) -> Int {
 
 // The claims are written in terms of these definitions, which are never compiled.
 
-pub spec fn Axis.numerator(self, index: Int) -> Int { @mirrored(index, @places.size) }
+pub spec fn Axis.numerator(self, index: Int) -> Int { @mirrored(index, @slots.size) }
 
 // A number's lowest digit is permuted and becomes the highest of `count`, and the rest follow it.
 spec fn Axis.mirrored(self, number: Int, count: Int) -> Int {
-  require 0 <= count <= @places.size
+  require 0 <= count <= @slots.size
   decreases count
 
   if count == 0 { return 0 }
-  digit = @places[count - 1].permutation.image(number % @base)
+  digit = @slots[count - 1].permutation.image(number % @base)
   digit * @base.power(count - 1) + @mirrored(number / @base, count - 1)
 }
 
 pub spec fn Axis.is_progress_at(self, progress: Progress, index: Int) -> Bool {
   index >= 0
     and progress.lowest_digit == index % @base
-    and progress.sum_of_others == @mirrored(index / @base, @places.size - 1)
+    and progress.sum_of_others == @mirrored(index / @base, @slots.size - 1)
 }
 
-spec fn are_places(places: [Place], base: Int) -> Bool {
-  every at, place in places {
-    place.permutation.base == base
-      and place.weight == base.power(at)
-      and place.sum_for_zeros == zeros_below(places, at) + place.permutation.image(0) * place.weight
+spec fn are_slots(slots: [Slot], base: Int) -> Bool {
+  every at, slot in slots {
+    slot.permutation.base == base
+      and slot.weight == base.power(at)
+      and slot.sum_for_zeros == zeros_below(slots, at) + slot.permutation.image(0) * slot.weight
   }
 }
 
-spec fn zeros_below(places: [Place], at: Int) -> Int {
-  if 1 <= at <= places.size { places[at - 1].sum_for_zeros } else { 0 }
+spec fn zeros_below(slots: [Slot], at: Int) -> Int {
+  if 1 <= at <= slots.size { slots[at - 1].sum_for_zeros } else { 0 }
 }
 
 // Which of `base` to the power `level` equal parts of the axis a point is in.
@@ -189,7 +186,7 @@ pub spec fn Axis.part(self, index: Int, level: Int) -> Int {
 pub proof fn part_is_on_axis(axis: Axis, index: Int, level: Int) {
   claim 0 <= axis.part(index, level) < axis.base.power(level)
 
-  mirrored_fits(axis, index, axis.places.size)
+  mirrored_fits(axis, index, axis.slots.size)
 }
 
 // Two points share a part only if the number of parts divides the distance between their indexes.
@@ -199,7 +196,7 @@ pub proof fn parts_repeat_slowly(axis: Axis, a: Int, b: Int, level: Int) {
   claim (b - a) % axis.base.power(level) == 0
 
   part_is_leading_digits(axis, a, level)
-  leading_digits_fix_remainder(axis, a, b, axis.places.size, level)
+  leading_digits_fix_remainder(axis, a, b, axis.slots.size, level)
 }
 
 // Each part of a finer level lies within one part of a coarser level.
@@ -208,7 +205,7 @@ pub proof fn parts_nest(axis: Axis, index: Int, coarse: Int, fine: Int) {
 
   claim axis.part(index, coarse) == axis.part(index, fine) / axis.base.power(fine - coarse)
 
-  count = axis.places.size
+  count = axis.slots.size
   part_is_leading_digits(axis, index, coarse)
   part_is_leading_digits(axis, index, fine)
   power_of_sum(axis.base, count - fine, fine - coarse)

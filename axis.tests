@@ -5,7 +5,7 @@ type Index = Int where it >= 0
 // Writes out every digit of the index, and then reads them back from the other end.
 fn plain_coordinate(axis: Axis, index: Int) -> Fraction {
   digits = List.filled_by(axis.digits(), at => index / axis.base.pow(at) % axis.base)
-  permutations = axis.places.map(place => place.permutation).reversed()
+  permutations = axis.slots.map(slot => slot.permutation).reversed()
   var numerator = 0
   for at, digit in digits {
     numerator = numerator * axis.base + permutations[at].apply(digit)

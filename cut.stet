@@ -13,7 +13,7 @@ pub fn Axis.cut(self, level: Size) -> Cut {
   claim @is_cut(result, level)
   claim never panics
 
-  inverses = List.filled_by(level, at => @places[@places.size - 1 - at].permutation.inverse())
+  inverses = List.filled_by(level, at => @slots[@slots.size - 1 - at].permutation.inverse())
   Cut { parts: @base.pow(level), inverses }
 }
 
@@ -38,7 +38,7 @@ pub fn Axis.first_in_part(self, cut: Cut, part: Int) -> Int {
     invariant rest >= 0 and 0 <= first < @base.power(level - at)
     invariant first * @base.power(at) + @restored(cut, rest, at) == @restored(cut, part, level)
 
-    proof power_grows_with_exponent(@base, level - at, @places.size)
+    proof power_grows_with_exponent(@base, level - at, @slots.size)
     higher = @divisor.quotient(rest)
     first = first * @base + cut.inverses[at].apply(rest - higher * @base)
     rest = higher
@@ -53,9 +53,9 @@ pub spec fn Cut.level(self) -> Int { @inverses.size }
 
 pub spec fn Axis.is_cut(self, cut: Cut, level: Int) -> Bool {
   level == cut.inverses.size
-    and level <= @places.size
+    and level <= @slots.size
     and cut.parts == @base.power(level)
     and every at, inverse in cut.inverses {
-      inverse.undoes(@places[@places.size - 1 - at].permutation)
+      inverse.undoes(@slots[@slots.size - 1 - at].permutation)
     }
 }

@@ -101,7 +101,7 @@ fn partner(position: Int, size: Int, key: u64) -> Int {
 
   claim 0 <= result < size
 
-  total = scale(key, size)
+  total = pick_below(key, size)
   total - position + Int(position > total) * size
 }
 

@@ -2,7 +2,7 @@
 // (table_shuffle.stet), and comes from a key in the later ones (keyed_shuffle.stet).
 //
 // Users keep a seed and expect the same points later. Both kinds depend on `largest_table` and
-// `scale`, and on the order in which random numbers are used, so those have to stay as they are.
+// `pick_below`, and on the order in which random numbers are used, so none of those may change.
 
 part table_shuffle, keyed_shuffle, inverse, proofs/keyed_shuffle
 
@@ -26,7 +26,7 @@ pub fn Permutation.draw<E>(base: Int, next_random: fn() -> u64 fails E) -> Permu
   Permutation { base, order: :listed(draw_table(base, next_random)) }
 }
 
-// Returns the digit that takes the place of `digit`.
+// Returns the digit that replaces `digit`.
 pub fn Permutation.apply(self, digit: Int) -> Int {
   proved require 0 <= digit < @base  // A guard would slow every read of a table.
 
@@ -44,7 +44,7 @@ pub fn Permutation.apply(self, digit: Int) -> Int {
 
 // Turns 64 random bits into a number below `limit`. No result's chance is off by more than 2^-64.
 // Drawing again would remove that, but would never end for a source that's stuck on one number.
-fn scale(bits: u64, limit: Int) -> Int {
+fn pick_below(bits: u64, limit: Int) -> Int {
   require limit >= 1
 
   claim 0 <= result < limit

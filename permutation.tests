@@ -27,7 +27,7 @@ test "a source's failure is passed on, for a table and for a key" {
   expect Permutation.draw(base, () => numbers.pop() else fail OutOfNumbers {}) fails OutOfNumbers {}
 }
 
-test "the highest random numbers leave every digit in its place" {
+test "the highest random numbers leave every digit as it is" {
   expect images_of(Permutation.draw(5, () => u64.max_value()), 5) == [0, 1, 2, 3, 4]
 }
 
@@ -51,7 +51,7 @@ test "any key uses each digit once" (base: SmallBase, key: u64) {
   expect uses_each_digit_once(Permutation { base, order: :keyed(key) }, base)
 }
 
-test "keys send two neighboring digits to independent places" {
+test "keys give two neighboring digits independent images" {
   var rng = random.new(1), counts = Map<(Int, Int), Int>()
   for _ in 0..16_000 {
     permutation = Permutation.draw(10_007, () => rng.next())
@@ -68,12 +68,12 @@ test "keys send two neighboring digits to independent places" {
 type TableBase = Int where 2 <= it <= 8192
 type KeyedBase = Int where 8192 < it <= 1 << 53
 
-fn plain_scale(bits: u64, limit: Int) -> Int { Int((i128(bits) * limit) >> 64) }
+fn plain_pick_below(bits: u64, limit: Int) -> Int { Int((i128(bits) * limit) >> 64) }
 
 fn plain_table(base: Int, edit rng: random.Rng) -> List<Int> {
   var undrawn = List.filled_by(base, digit => digit), drawn = List<Int>()
   while undrawn.size > 1 {
-    drawn.push(undrawn.swap_remove(plain_scale(rng.next(), undrawn.size)))
+    drawn.push(undrawn.swap_remove(plain_pick_below(rng.next(), undrawn.size)))
   }
 
   undrawn + drawn.reversed()
@@ -97,7 +97,7 @@ fn plain_keyed_image(digit: Int, base: Int, key: u64) -> Int {
     }
 
     size = (end - first).ceil_div(stride)
-    total = plain_scale(plain_mix(plain_mix(key +% u64(round)) ^ u64(line)), size)
+    total = plain_pick_below(plain_mix(plain_mix(key +% u64(round)) ^ u64(line)), size)
     image = first + (total - (image - first) / stride).floor_mod(size) * stride
   }
 

@@ -12,7 +12,7 @@ fn draw_table<E>(base: Int, next_random: fn() -> u64 fails E) -> List<u16> fails
   claim if succeeds { is_table(result, base) }
 
   var images = List.filled_by(base, digit => u16(digit))
-  for last in reverse 1..base { images.swap(last, scale(next_random(), last + 1)) }
+  for last in reverse 1..base { images.swap(last, pick_below(next_random(), last + 1)) }
   images
 }
 

@@ -73,67 +73,69 @@ proof fn point_is_in_a_cell(sampler: Sampler, levels: [Size], index: Int) {
   }
 }
 
-// Numbers the cells of a grid's first `count` dimensions, so that they can be counted.
-spec fn Sampler.cell_number(self, levels: [Size], cell: [Int], count: Int) -> Int {
+// A cell's position in a list of all the cells of a grid's first `count` dimensions. This lets them
+// be counted.
+spec fn Sampler.cell_rank(self, levels: [Size], cell: [Int], count: Int) -> Int {
   decreases count
 
   if not (1 <= count <= cell.size) { return 0 }
-  @cell_number(levels, cell, count - 1) * @part_count(levels, count - 1) + cell[count - 1]
+  @cell_rank(levels, cell, count - 1) * @part_count(levels, count - 1) + cell[count - 1]
 }
 
-proof fn cell_number_fits(sampler: Sampler, levels: [Size], cell: [Int], count: Int) {
+proof fn cell_rank_fits(sampler: Sampler, levels: [Size], cell: [Int], count: Int) {
   require sampler.is_cell(levels, cell), 0 <= count <= levels.size
   decreases count
 
-  claim 0 <= sampler.cell_number(levels, cell, count) < sampler.cell_count(levels, count)
+  claim 0 <= sampler.cell_rank(levels, cell, count) < sampler.cell_count(levels, count)
 
   if count > 0 {
     last = count - 1
-    cell_number_fits(sampler, levels, cell, last)
+    cell_rank_fits(sampler, levels, cell, last)
   }
 }
 
-proof fn number_fixes_cell(sampler: Sampler, levels: [Size], a: [Int], b: [Int], count: Int) {
+proof fn rank_fixes_cell(sampler: Sampler, levels: [Size], a: [Int], b: [Int], count: Int) {
   require sampler.is_cell(levels, a), sampler.is_cell(levels, b), 0 <= count <= levels.size
   decreases count
 
-  claim if sampler.cell_number(levels, a, count) == sampler.cell_number(levels, b, count) {
+  claim if sampler.cell_rank(levels, a, count) == sampler.cell_rank(levels, b, count) {
     a[..count] == b[..count]
   }
 
   if count > 0 {
     last = count - 1
-    number_fixes_cell(sampler, levels, a, b, last)
+    rank_fixes_cell(sampler, levels, a, b, last)
   }
 }
 
-spec fn Sampler.number_at(self, levels: [Size], index: Int) -> Int {
+// The rank of the cell that an index's point is in.
+spec fn Sampler.cell_rank_at(self, levels: [Size], index: Int) -> Int {
   opaque
 
-  if @is_grid(levels) { @cell_number(levels, @cell_at(levels, index), levels.size) } else { 0 }
+  if @is_grid(levels) { @cell_rank(levels, @cell_at(levels, index), levels.size) } else { 0 }
 }
 
-proof fn point_has_a_number(sampler: Sampler, levels: [Size], index: Int, cell: [Int]) {
+proof fn point_has_a_cell_rank(sampler: Sampler, levels: [Size], index: Int, cell: [Int]) {
   require sampler.is_grid(levels), sampler.is_cell(levels, cell)
 
-  claim 0 <= sampler.number_at(levels, index) < sampler.cell_count(levels, levels.size)
-  claim if sampler.number_at(levels, index) == sampler.cell_number(levels, cell, levels.size) {
+  claim 0 <= sampler.cell_rank_at(levels, index) < sampler.cell_count(levels, levels.size)
+  claim if sampler.cell_rank_at(levels, index) == sampler.cell_rank(levels, cell, levels.size) {
     sampler.cell_at(levels, index) == cell
   }
 
   point_is_in_a_cell(sampler, levels, index)
-  cell_number_fits(sampler, levels, sampler.cell_at(levels, index), levels.size)
-  number_fixes_cell(sampler, levels, sampler.cell_at(levels, index), cell, levels.size)
+  cell_rank_fits(sampler, levels, sampler.cell_at(levels, index), levels.size)
+  rank_fixes_cell(sampler, levels, sampler.cell_at(levels, index), cell, levels.size)
 }
 
-proof fn near_numbers_differ(sampler: Sampler, levels: [Size], a: Int, b: Int) {
+proof fn near_cell_ranks_differ(sampler: Sampler, levels: [Size], a: Int, b: Int) {
   require sampler.is_grid(levels), 0 <= a < b < a + sampler.cell_count(levels, levels.size)
 
-  claim sampler.number_at(levels, a) != sampler.number_at(levels, b)
+  claim sampler.cell_rank_at(levels, a) != sampler.cell_rank_at(levels, b)
 
   near_points_are_apart(sampler, levels, a, b)
   point_is_in_a_cell(sampler, levels, b)
-  point_has_a_number(sampler, levels, a, sampler.cell_at(levels, b))
+  point_has_a_cell_rank(sampler, levels, a, sampler.cell_at(levels, b))
 }
 
 proof fn block_reaches_cell(sampler: Sampler, levels: [Size], start: Int, cell: [Int]) {
@@ -143,21 +145,21 @@ proof fn block_reaches_cell(sampler: Sampler, levels: [Size], start: Int, cell: 
   claim any index in start..start + size { sampler.cell_at(levels, index) == cell }
 
   block = range_list(start, start + size)
-  wanted = sampler.cell_number(levels, cell, levels.size)
+  wanted = sampler.cell_rank(levels, cell, levels.size)
   prove every j in 0..size {
     every i in 0..j {
-      sampler.number_at(levels, block[i]) != sampler.number_at(levels, block[j])
+      sampler.cell_rank_at(levels, block[i]) != sampler.cell_rank_at(levels, block[j])
     }
   } by {
-    near_numbers_differ(sampler, levels, block[i], block[j])
+    near_cell_ranks_differ(sampler, levels, block[i], block[j])
   }
 
-  pigeonhole_in_range(block, index => sampler.number_at(levels, index), 0, size)
-  cell_number_fits(sampler, levels, cell, levels.size)
+  pigeonhole_in_range(block, index => sampler.cell_rank_at(levels, index), 0, size)
+  cell_rank_fits(sampler, levels, cell, levels.size)
 
-  // The block has as many different numbers as there are cells, so it has this cell's.
-  prove any index in block { sampler.number_at(levels, index) == wanted }
-  if block.first_where(index => sampler.number_at(levels, index) == wanted) is some(found) {
-    point_has_a_number(sampler, levels, found, cell)
+  // The block has as many different ranks as there are cells, so it has this cell's.
+  prove any index in block { sampler.cell_rank_at(levels, index) == wanted }
+  if block.first_where(index => sampler.cell_rank_at(levels, index) == wanted) is some(found) {
+    point_has_a_cell_rank(sampler, levels, found, cell)
   }
 }

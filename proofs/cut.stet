@@ -15,13 +15,13 @@ spec fn Axis.restored(self, cut: Cut, part: Int, count: Int) -> Int {
 
 // Each level adds the image of the number's next digit to the leading digits.
 proof fn leading_digits_grow(axis: Axis, number: Int, count: Int, level: Int) {
-  require number >= 0, 1 <= level <= count <= axis.places.size
+  require number >= 0, 1 <= level <= count <= axis.slots.size
   decreases level
 
   spec digit = number / axis.base.power(level - 1) % axis.base
   claim axis.leading(number, count, level)
     == axis.leading(number, count, level - 1) * axis.base
-      + axis.places[count - level].permutation.image(digit)
+      + axis.slots[count - level].permutation.image(digit)
 
   leading_digits_split(axis, number, count, level)
   mirrored_fits(axis, number, count)
@@ -41,10 +41,10 @@ proof fn restoring_undoes_mirroring(axis: Axis, cut: Cut, index: Int, level: Int
   if level > 0 {
     weight = axis.base.power(level - 1)
     digit = index / weight % axis.base
-    image = axis.places[axis.places.size - level].permutation.image(digit)
+    image = axis.slots[axis.slots.size - level].permutation.image(digit)
     restoring_undoes_mirroring(axis, cut, index, level - 1)
     part_is_leading_digits(axis, index, level)
-    leading_digits_grow(axis, index, axis.places.size, level)
+    leading_digits_grow(axis, index, axis.slots.size, level)
     division_is_unique(axis.part(index, level), axis.base, axis.part(index, level - 1), image)
     divides_in_turn(index, weight, axis.base)
   }
