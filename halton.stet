@@ -9,7 +9,7 @@
 
 pub module
 
-part blocks, grid, cell, cell_cursor, proofs/blocks, proofs/grid
+part cursor, costs, blocks, grid, cell, cell_cursor, proofs/blocks, proofs/grid
 
 import ./axis { Axis, Cut, Progress, part_is_on_axis, parts_nest, parts_repeat_slowly }
 import ./divisor { Divisor }
@@ -136,98 +136,6 @@ pub fn Sampler.point(self, index: Index) -> List<F64> {
   @axes.map(axis => axis.coordinate(index).to_float())
 }
 
-// Steps through a sampler's points in order, which is quicker than asking for each by its index. It
-// borrows the sampler. To carry on in a later run, keep `index` and the random numbers' seed.
-pub type Cursor { sampler: read Sampler, pub readonly index: Index, progress: List<Progress> }
-  claim @progress.size == @sampler.axes.size
-  claim every dimension, axis in @sampler.axes { axis.is_progress_at(@progress[dimension], @index) }
-
-// There's no point after the one at `Int.max_value()`.
-pub data EndOfSequence {}
-
-EndOfSequence is Shown {
-  fn text(self) -> Text { "the cursor is at the last index" }
-}
-
-// Returns a cursor that's at the point with this index.
-pub fn Sampler.cursor(self, index: Index = 0) -> Cursor {
-  claim result.index == index and identical(result.sampler, self)
-  claim if succeeds { costs_at_most(@all_digits()) }
-  claim terminates
-  claim never panics
-
-  Cursor { sampler: self, index, progress: @axes.map(axis => axis.progress_at(index)) }
-}
-
-// Moves to the next point, without allocating.
-pub fn Cursor.advance(edit self) fails EndOfSequence {
-  claim fails == (old @index == Int.max_value())
-  claim @index == old @index + if succeeds { 1 } else { 0 }
-  claim identical(@sampler, old @sampler)
-  claim if succeeds { costs_at_most(@sampler.all_digits()) }
-
-  // This is why stepping is quicker. A dimension that doesn't carry takes no division or lookup.
-  claim if succeeds { costs_at_most(carrying_digits(@sampler.axes, @index)) }
-  claim terminates
-  claim never panics
-  claim never allocates
-
-  if @index == Int.max_value() { fail EndOfSequence {} }
-  @index += 1
-  for dimension, axis in @sampler.axes {
-    invariant costs_at_most(@sampler.axes[..dimension].sum(done => done.digits()))
-    invariant costs_at_most(carrying_digits(@sampler.axes[..dimension], @index))
-
-    @progress[dimension] = axis.step(@progress[dimension], @index)
-  }
-}
-
-// Returns one coordinate of the current point, without allocating.
-pub fn Cursor.exact_coordinate(self, dimension: Size) -> Fraction {
-  require dimension < @sampler.dimensions()
-
-  claim result == @sampler.exact_coordinate(@index, dimension)
-  claim costs_at_most(1)
-  claim terminates
-  claim never panics
-  claim never allocates
-
-  @sampler.axes[dimension].finish(@progress[dimension])
-}
-
-// Returns the F64 that's nearest to `exact_coordinate`.
-pub fn Cursor.coordinate(self, dimension: Size) -> F64 {
-  require dimension < @sampler.dimensions()
-
-  claim result == @sampler.coordinate(@index, dimension)
-  claim costs_at_most(1)
-  claim terminates
-  claim never panics
-  claim never allocates
-
-  @exact_coordinate(dimension).to_float()
-}
-
-// Returns all of the current point's coordinates, as exact fractions.
-pub fn Cursor.exact_point(self) -> List<Fraction> {
-  claim result == @sampler.exact_point(@index)
-  claim if succeeds { costs_at_most(@sampler.dimensions()) }
-  claim terminates
-  claim never panics
-
-  List.filled_by(@sampler.dimensions(), dimension => @exact_coordinate(dimension))
-}
-
-// Returns all of the current point's coordinates, as floats.
-pub fn Cursor.point(self) -> List<F64> {
-  claim result == @sampler.point(@index)
-  claim if succeeds { costs_at_most(@sampler.dimensions()) }
-  claim terminates
-  claim never panics
-
-  List.filled_by(@sampler.dimensions(), dimension => @coordinate(dimension))
-}
-
 // The bases that a caller is told of are the first primes, and are the ones that the points use.
 pub proof fn bases_are_what_callers_see(sampler: Sampler, index: Index) {
   spec count = sampler.dimensions()
@@ -262,22 +170,6 @@ pub proof fn centered_coordinates_keep_order(
 }
 
 // The claims are written in terms of these definitions, which are never compiled.
-
-// Whether a call has worked on no more than this many digits. Each takes a division to find, and a
-// lookup to permute it or undo that. test/work.stet counts the work that does neither.
-spec fn costs_at_most(digits: Int) -> Bool {
-  Divisor.quotient.calls.size <= digits
-    and Permutation.apply.calls.size + Inverse.apply.calls.size <= digits
-}
-
-// How many digits a whole point has.
-spec fn Sampler.all_digits(self) -> Int { @axes.sum(axis => axis.digits()) }
-
-// How many digits there are in the axes that carry on a step to this index. Each does that once in
-// `base` steps.
-spec fn carrying_digits(axes: [Axis], index: Int) -> Int {
-  axes.sum(axis => if index % axis.base == 0 { axis.digits() } else { 0 })
-}
 
 // Whether a fraction is the index's digits in this dimension's base, permuted and mirrored.
 pub spec fn Sampler.is_coordinate(self, value: Fraction, index: Int, dimension: Int) -> Bool {
