@@ -24,21 +24,20 @@ pub fn Grid.samples(self, cell: [Int]) -> CellSamples {
   require every dimension in 0..cell.size { 0 <= cell[dimension] < @parts(dimension) }
 
   claim identical(result.grid, self) and @sampler.cell_at(@levels, result.first_index) == cell
-  claim costs_at_most(@sampler.all_digits())
+  claim costs_at_most(digits_in(@sampler.axes))
   claim terminates
   claim never panics
   claim never allocates
 
   spec wanted = @sampler.sample_in_block(@levels, cell, 0)
   proof block_has_a_sample(@sampler, @levels, cell, 0)
-  proof digits_before_are_among_all(@sampler, @levels.size)
 
   // After each pass, this is the first index that's in the right part of the dimensions so far.
   var first_index = 0
   for dimension, cut in @cuts {
     invariant 0 <= first_index < @sampler.cell_count(@levels, dimension)
     invariant first_index == wanted % @sampler.cell_count(@levels, dimension)
-    invariant costs_at_most(@sampler.digits_before(dimension))
+    invariant costs_at_most(digits_in(@sampler.axes[..dimension]))
 
     proof cut_fits_its_moduli(self, dimension, wanted)
     first_in_part = @sampler.axes[dimension].first_in_part(cut, cell[dimension])

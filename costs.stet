@@ -9,11 +9,14 @@ spec fn costs_at_most(digits: Int) -> Bool {
     and Permutation.apply.calls.size + Inverse.apply.calls.size <= digits
 }
 
-// How many digits a whole point has.
-spec fn Sampler.all_digits(self) -> Int { @axes.sum(axis => axis.digits()) }
+// How many digits these axes have in all. For a sampler's axes, that's the digits of a whole point.
+spec fn digits_in(axes: [Axis]) -> Int { axes.sum(axis => axis.digits()) }
 
 // How many digits there are in the axes that carry on a step to this index. Each does that once in
 // `base` steps.
 spec fn carrying_digits(axes: [Axis], index: Int) -> Int {
+  // This is why advancing a cursor has the same limit as asking for a point.
+  claim result <= digits_in(axes)
+
   axes.sum(axis => if index % axis.base == 0 { axis.digits() } else { 0 })
 }

@@ -18,7 +18,7 @@ EndOfSequence is Shown {
 // Returns a cursor that's at the point with this index.
 pub fn Sampler.cursor(self, index: Index = 0) -> Cursor {
   claim result.index == index and identical(result.sampler, self)
-  claim if succeeds { costs_at_most(@all_digits()) }
+  claim if succeeds { costs_at_most(digits_in(@axes)) }
   claim terminates
   claim never panics
 
@@ -30,7 +30,6 @@ pub fn Cursor.advance(edit self) fails EndOfSequence {
   claim fails == (old @index == Int.max_value())
   claim @index == old @index + if succeeds { 1 } else { 0 }
   claim identical(@sampler, old @sampler)
-  claim if succeeds { costs_at_most(@sampler.all_digits()) }
 
   // This is why stepping is quicker. A dimension that doesn't carry takes no division or lookup.
   claim if succeeds { costs_at_most(carrying_digits(@sampler.axes, @index)) }
@@ -41,7 +40,6 @@ pub fn Cursor.advance(edit self) fails EndOfSequence {
   if @index == Int.max_value() { fail EndOfSequence {} }
   @index += 1
   for dimension, axis in @sampler.axes {
-    invariant costs_at_most(@sampler.axes[..dimension].sum(done => done.digits()))
     invariant costs_at_most(carrying_digits(@sampler.axes[..dimension], @index))
 
     @progress[dimension] = axis.step(@progress[dimension], @index)

@@ -126,13 +126,13 @@ pub fn Grid.cell_count(self) -> Int { @cell_count }
 // Returns the cell that an index's exact point is in, as one part number for each level.
 pub fn Grid.cell_of(self, index: Index) -> List<Int> {
   claim result == @sampler.cell_at(@levels, index)
-  claim if succeeds { costs_at_most(@sampler.all_digits()) }
+  claim if succeeds { costs_at_most(digits_in(@sampler.axes)) }
   claim terminates
   claim never panics
 
   var cell = List<Int>()
   for dimension, cut in @cuts {
-    invariant costs_at_most(@sampler.digits_before(dimension))
+    invariant costs_at_most(digits_in(@sampler.axes[..dimension]))
 
     cell.push(@sampler.exact_coordinate(index, dimension).part(cut.parts))
   }
@@ -185,7 +185,7 @@ pub fn Grid.place_in(self, index: Index, dimension: Size) -> F64 {
 pub fn Grid.exact_place(self, index: Index) -> List<Fraction> {
   claim result.size == @sampler.dimensions()
   claim every dimension, place in result { place == @exact_place_in(index, dimension) }
-  claim if succeeds { costs_at_most(@sampler.all_digits()) }
+  claim if succeeds { costs_at_most(digits_in(@sampler.axes)) }
   claim terminates
   claim never panics
 
@@ -197,7 +197,7 @@ pub fn Grid.place(self, index: Index) -> List<F64> {
   claim result.size == @sampler.dimensions()
   claim every dimension, x in result { x == @place_in(index, dimension) }
   claim every x in result { 0.0 <= x < 1.0 }
-  claim if succeeds { costs_at_most(@sampler.all_digits()) }
+  claim if succeeds { costs_at_most(digits_in(@sampler.axes)) }
   claim terminates
   claim never panics
 

@@ -117,7 +117,7 @@ pub fn Sampler.coordinate(self, index: Index, dimension: Size) -> F64 {
 // Returns all of a point's coordinates, as exact fractions.
 pub fn Sampler.exact_point(self, index: Index) -> List<Fraction> {
   claim @is_point(result, index)
-  claim if succeeds { costs_at_most(@all_digits()) }
+  claim if succeeds { costs_at_most(digits_in(@axes)) }
   claim terminates
   claim never panics
 
@@ -129,7 +129,7 @@ pub fn Sampler.point(self, index: Index) -> List<F64> {
   claim result.size == @dimensions()
   claim every dimension, x in result { x == @coordinate(index, dimension) }
   claim every x in result { 0.0 <= x < 1.0 }
-  claim if succeeds { costs_at_most(@all_digits()) }
+  claim if succeeds { costs_at_most(digits_in(@axes)) }
   claim terminates
   claim never panics
 

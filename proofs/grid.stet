@@ -41,19 +41,6 @@ proof fn parts_divide_denominator(grid: Grid, dimension: Size) {
   }
 }
 
-// How many digits a point's first few dimensions have.
-spec fn Sampler.digits_before(self, dimension: Int) -> Int {
-  require 0 <= dimension <= @axes.size
-
-  @axes[..dimension].sum(axis => axis.digits())
-}
-
-proof fn digits_before_are_among_all(sampler: Sampler, dimension: Int) {
-  require 0 <= dimension <= sampler.axes.size
-
-  claim sampler.digits_before(dimension) <= sampler.all_digits()
-}
-
 // The first index from `start` up to `end` whose point is in a cell, or else `end`.
 spec fn Sampler.first_in_cell(self, levels: [Size], cell: [Int], start: Int, end: Int) -> Int {
   require @is_grid(levels), start <= end
