@@ -4,7 +4,6 @@ part cut, proofs/axis, proofs/cut
 
 import ./divisor { Divisor }
 import ./fraction { Fraction, largest_denominator }
-import ./moduli { divides_in_turn }
 import ./permutation { Inverse, Permutation, keeps_digits_apart }
 
 // The position of one digit in a coordinate's numerator.

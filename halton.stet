@@ -9,7 +9,7 @@
 
 pub module
 
-part cursor, costs, blocks, grid, cell, cell_cursor, proofs/blocks, proofs/grid
+part cursor, costs, blocks, grid, cell, cell_cursor, proofs/blocks, proofs/grid, proofs/cell
 
 import ./axis { Axis, Cut, Progress, part_is_on_axis, parts_nest, parts_repeat_slowly }
 import ./divisor { Divisor }

@@ -80,14 +80,6 @@ pub spec fn are_coprime(a: Int, b: Int) -> Bool {
   every divisor: Int { divisor < 2 or a % divisor != 0 or b % divisor != 0 }
 }
 
-// Dividing by a product is the same as dividing by each factor in turn.
-pub proof fn divides_in_turn(number: Int, first: Int, second: Int) {
-  require number >= 0, first >= 1, second >= 1
-
-  claim number / (first * second) == number / first / second
-  claim number % (first * second) == number / first % second * first + number % first
-}
-
 proof fn remainder_stays_coprime(a: Int, b: Int) {
   require a >= 0, b >= 1, are_coprime(a, b)
 

@@ -49,3 +49,11 @@ proof fn restoring_undoes_mirroring(axis: Axis, cut: Cut, index: Int, level: Int
     divides_in_turn(index, weight, axis.base)
   }
 }
+
+// Dividing by a product is the same as dividing by each factor in turn.
+proof fn divides_in_turn(number: Int, first: Int, second: Int) {
+  require number >= 0, first >= 1, second >= 1
+
+  claim number / (first * second) == number / first / second
+  claim number % (first * second) == number / first % second * first + number % first
+}
