@@ -88,12 +88,10 @@ proof fn finer_count_is_a_multiple(sampler: Sampler, levels: [Size], finer: [Siz
 
   if count > 0 {
     last = count - 1
-    cells = sampler.cell_count(levels, min(last, levels.size))
     level = if last < levels.size { levels[last] } else { 0 }
     base = sampler.axes[last].base
     finer_count_is_a_multiple(sampler, levels, finer, last)
     power_of_sum(base, level, finer[last] - level)
-    prove sampler.cell_count(levels, min(count, levels.size)) == cells * base.power(level)
   }
 }
 
