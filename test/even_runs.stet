@@ -1,5 +1,6 @@
 // Checks that a run of consecutive points spreads as evenly as if its digits had been truly
 // shuffled. It draws axes by themselves, so it reaches bases that no sampler has the memory for.
+// The bases have 10 to 53 bits, and the runs have up to 500,000 points, from any index.
 
 import cores
 import random

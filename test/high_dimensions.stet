@@ -1,4 +1,5 @@
 // Checks that the points of high dimensions clump no more than random samples do, for a few seeds.
+// It tries runs of up to a million points, in samplers of up to a million dimensions.
 
 import cores
 import halton { Sampler }
