@@ -7,7 +7,7 @@ part of permutation
 
 // Returns each digit's image. This is the Fisher-Yates shuffle.
 fn draw_table<E>(base: Int, next_random: fn() -> u64 fails E) -> List<u16> fails E {
-  proved require 2 <= base <= largest_table
+  require 2 <= base <= largest_table
 
   claim if succeeds { is_table(result, base) }
 
